@@ -18,6 +18,10 @@ pub fn Ring.subjects(self, seat: Seat) -> List<Seat> { @statements[seat].subject
 // The number of ways that the cards can be turned.
 pub fn Ring.pattern_count(self) -> Int { 1 << @size() }
 
+pub fn Ring.patterns(self) -> List<Truths> {
+  List.filled_by(@pattern_count(), bits => Truths { bits: u8(bits) })
+}
+
 pub fn Ring.contains(self, position: Position) -> Bool {
   position.lamp < @size() and position.truths.bits < @pattern_count()
 }
@@ -39,6 +43,10 @@ pub fn Ring.is_settled(self, truths: Truths) -> Bool {
   }
 
   true
+}
+
+pub fn Ring.settled_patterns(self) -> List<Truths> {
+  @patterns().filter(truths => @is_settled(truths))
 }
 
 // The position after the lamp has reached one more card.

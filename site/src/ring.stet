@@ -35,6 +35,10 @@ pub fn Ring.agrees(self, seat: Seat, truths: Truths) -> Bool {
   truths.at(seat) == @verdict(seat, truths)
 }
 
+pub fn Ring.agreeing_count(self, truths: Truths) -> Int {
+  @seats().count(seat => @agrees(seat, truths))
+}
+
 pub fn Ring.is_settled(self, truths: Truths) -> Bool {
   claim result == every seat in 0..@size() { truths.at(seat) == @verdict(seat, truths) }
 

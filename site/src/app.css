@@ -1,0 +1,25 @@
+main {
+  display: grid;
+  grid-template: "stage top" auto "stage side" 1fr / minmax(0, calc(100dvh - 2rem)) 25rem;
+  justify-content: center;
+  gap: 0.75rem 2.5rem;
+  min-height: 100dvh;
+  padding: 1rem 1.5rem;
+  overflow-x: clip;
+  background: radial-gradient(circle at 36% 48%, #35204f, var(--night) 68%);
+}
+
+header { grid-area: top; display: flex; align-items: center; gap: 0.1rem }
+h1 { margin: 0 auto 0 0; color: var(--lamplight); font-size: 1.6rem; font-style: italic; white-space: nowrap }
+.stage { grid-area: stage; position: sticky; top: 1rem; align-self: start }
+
+@media (max-width: 52rem) and (orientation: portrait) {
+  main {
+    grid-template: "top" auto "stage" auto "side" 1fr / minmax(0, 40rem);
+    gap: 0.5rem;
+    padding: 0.5rem 0.75rem 2rem;
+  }
+
+  h1 { font-size: 1.3rem }
+  .stage { position: static; margin-inline: -0.6rem }
+}

@@ -1,0 +1,61 @@
+/* Sizes here are in hundredths of the carousel's width. */
+.seat {
+  position: absolute;
+  width: 24.6cqw;
+  height: 22cqw;
+  margin: 0;
+  translate: -50% -50%;
+  perspective: 90cqw;
+}
+
+.placard {
+  display: grid;
+  grid-template: 7.2cqw 1fr / 1fr 7.6cqw;
+  width: 100%;
+  height: 100%;
+  padding: 0.7cqw 1cqw 1.7cqw;
+  border: 0.4cqw solid var(--bright);
+  border-radius: 2cqw;
+  box-shadow: 0 0.8cqw 2cqw #000a;
+  font-family: var(--font-heading);
+  line-height: 1.06;
+}
+
+/* The two sides have an animation each, so that changing sides starts it afresh. */
+.true { background: var(--paper); color: var(--ink); animation: flip-to-true 380ms ease-out }
+.false { background: #17112b; color: var(--paper); animation: flip-to-false 380ms ease-out }
+@keyframes flip-to-true { from { transform: rotateY(-110deg) scale(1.1) } }
+@keyframes flip-to-false { from { transform: rotateY(110deg) scale(1.1) } }
+
+.heading { display: grid; align-content: center; justify-items: start; gap: 0.3cqw; padding-left: 0.4cqw }
+.heading .name { font-size: 3.2cqw }
+.value { font: 700 1.9cqw / 1 var(--font-sans); letter-spacing: 0.14em; text-transform: uppercase }
+.portrait { margin: -2.4cqw -0.6cqw 0 -1.4cqw }
+.statement { grid-column: 1 / -1; align-self: center; font-size: 2.8cqw; text-align: center; text-wrap: balance }
+
+.standing {
+  position: absolute;
+  bottom: 0;
+  left: 50%;
+  display: flex;
+  align-items: center;
+  gap: 0.3em;
+  padding: 0.25em 0.7em;
+  border-radius: 1em;
+  background: var(--quarrel);
+  color: var(--night);
+  font-size: 1.7cqw;
+  font-weight: 700;
+  line-height: 1;
+  translate: -50% 45%;
+}
+
+.standing.agrees { background: #1d4a3c; color: #b9f5d3 }
+
+@container (width < 34rem) {
+  .statement { font-size: 3.1cqw; line-height: 1 }
+  .heading .name { font-size: 3.4cqw }
+  .value { font-size: 2.4cqw; letter-spacing: 0.06em }
+  .standing { font-size: 2.3cqw; padding-block: 0.15em }
+  .placard { padding-inline: 0.4cqw }
+}

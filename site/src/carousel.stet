@@ -1,0 +1,22 @@
+// The whole picture: the floor, and the cards on top of it.
+import ./card { Card }
+import ./play
+import ./scenery { Scenery }
+
+pub view Carousel() {
+  <div class="carousel">
+    <svg viewBox="-500 -500 1000 1000" aria-hidden="true">
+      <Scenery/>
+      <Hub/>
+    </svg>
+    <ol aria-label="The cards, in the order that the lamp visits them">
+      for seat in play.ring.seats() { <Card seat={seat}/> }
+    </ol>
+  </div>
+}
+
+view Hub() {
+  <circle class="hub" r="84"/>
+  <text class="tally" y="8">"{play.ring.agreeing_count(play.truths)}/{play.ring.size()}"</text>
+  <text class="caption" y="42">"agree"</text>
+}

@@ -1,0 +1,7 @@
+.scallop { fill: #9c2c45; stroke: var(--brass); stroke-width: 2 }
+.odd .scallop { fill: #d9c39a }
+.stripe { fill: #63203f }
+.odd .stripe { fill: #352552 }
+.rim { fill: none; stroke: #54371c; stroke-width: 20 }
+.bulb { fill: var(--lamplight) }
+.track { fill: none; stroke: var(--brass); stroke-width: 3; stroke-dasharray: 1 11; stroke-linecap: round; opacity: 0.7 }

@@ -52,6 +52,23 @@
 
 .standing.agrees { background: #1d4a3c; color: #b9f5d3 }
 
+.next .placard { outline: 0.35cqw dashed var(--lamplight); outline-offset: 0.45cqw }
+
+/* This shows for a moment what the lamp did, whatever the shade has done since. */
+.visit {
+  position: absolute;
+  inset: 0;
+  display: grid;
+  place-items: center;
+  border-radius: 2cqw;
+  opacity: 0;
+  pointer-events: none;
+}
+
+.lit { background: #ffe9a840; box-shadow: 0 0 6cqw 2cqw #ffd980c0; animation: fade 900ms ease-out }
+.shaded { background: #241d55e0; font: italic 700 4.4cqw var(--font-heading); animation: fade 1100ms ease-in }
+@keyframes fade { from { opacity: 1 } }
+
 @container (width < 34rem) {
   .statement { font-size: 3.1cqw; line-height: 1 }
   .heading .name { font-size: 3.4cqw }

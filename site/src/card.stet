@@ -12,10 +12,12 @@ pub view Card(seat: Seat) {
   live is_true = play.truths.at(seat)
   live agrees = play.ring.agrees(seat, play.truths)
   live middle = floor_plan.seat_point(seat, play.ring.size())
+  live is_next = play.current.position.lamp == seat and not play.is_won
 
   <li
     id={@color.name}
     class="seat color-{@color.name}"
+    class.next={@is_next}
     style.left="{50.0 + @middle.x / 10.0}%"
     style.top="{50.0 + @middle.y / 10.0}%"
   >
@@ -33,5 +35,10 @@ pub view Card(seat: Seat) {
       <Icon name={if @agrees { icons.check } else { icons.zap }}/>
       if @agrees { "agrees" } else { "disagrees" }
     </span>
+    if play.current.turns.last() is some(turn) and turn.from.lamp == seat {
+      <span class="visit {turn.beam.name}">
+        if turn.beam == :shaded { "skipped" }
+      </span>
+    }
   </li>
 }

@@ -1,5 +1,6 @@
 // The whole picture: the floor, and the cards on top of it.
 import ./card { Card }
+import ./lamp { Lamp }
 import ./play
 import ./scenery { Scenery }
 
@@ -7,6 +8,7 @@ pub view Carousel() {
   <div class="carousel">
     <svg viewBox="-500 -500 1000 1000" aria-hidden="true">
       <Scenery/>
+      <Lamp/>
       <Hub/>
     </svg>
     <ol aria-label="The cards, in the order that the lamp visits them">

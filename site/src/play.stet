@@ -1,8 +1,39 @@
-// The game that's being played.
+// The game that's being played, and the lamp's travel between its visits.
 import ./game { Game }
+import ./ring { Beam }
+import ./shade
 import ./tour
+
+const milliseconds_per_card = 1500.0
+
+// A hidden tab gets no frames, so a long gap counts as a short one.
+const longest_frame = 100.0
+
+// The lamp sets off from clear of the last card, with most of the way to the next still to go.
+const head_start = 0.3
 
 pub var current = Game(tour.stop(1).puzzle())
 
+// How far the lamp has come from the last card toward the next, from 0 to 1.
+pub var progress = head_start
+
 pub live ring = @current.ring()
 pub live truths = @current.truths()
+pub live is_won = @current.is_won()
+
+fn visit(beam: Beam) {
+  @current.visit(beam)
+  @progress = 0.0
+}
+
+task circle {
+  run while not @is_won
+
+  var last_frame = await Window.next_frame()
+  loop {
+    now = await Window.next_frame()
+    @progress += min(now - last_frame, longest_frame) / milliseconds_per_card
+    last_frame = now
+    if @progress >= 1.0 { visit(shade.beam) }
+  }
+}

@@ -1,0 +1,20 @@
+import test_tabs { BrowserTab, css, wait }
+
+pub const shade_button = "Hold to shade the lamp"
+
+// What the cards show, as in "TTF".
+pub fn values(tab: BrowserTab) -> Text {
+  tab.texts(css(".placard .value")).map(value => if value == "true" { "T" } else { "F" }).join("")
+}
+
+pub fn next_card(tab: BrowserTab) -> Text { tab.texts(css(".next .heading .name")).join("") }
+
+// Waits until the running lamp has reached this many more cards.
+pub fn wait_for_visits(tab: BrowserTab, count: Int) {
+  for _ in 0..count {
+    awaited = next_card(tab)
+    expect test_tabs.becomes_true(4s, () => next_card(tab) != awaited)
+  }
+}
+
+pub fn is_shaded(tab: BrowserTab) -> Bool { tab.count(css(".lamp.shaded")) == 1 }

@@ -1,0 +1,87 @@
+import test_tabs { css, open_tab, wait }
+import ./helpers { is_shaded, next_card, shade_button, values, wait_for_visits }
+
+with test_tabs
+
+test "left alone, the lamp flips each card in turn and the argument goes round" {
+  tab = open_tab("/")
+  for (card, after) in [
+    ("Red", "FTF"), ("Blue", "FFF"), ("Gold", "FFT"), ("Red", "TFT"), ("Blue", "TTT"),
+    ("Gold", "TTF"),
+  ] {
+    expect next_card(tab) == card
+    wait_for_visits(tab, 1)
+    expect values(tab) == after
+  }
+}
+
+test "no card changes while the button is held" {
+  tab = open_tab("/")
+  tab.hover(shade_button)
+  tab.pointer_down()
+  wait_for_visits(tab, 4)
+  expect is_shaded(tab) and values(tab) == "TTF"
+  expect tab.texts(css("#red .visit")) == ["skipped"]
+
+  tab.pointer_up()
+  wait_for_visits(tab, 1)
+  expect not is_shaded(tab) and values(tab) == "TFF"
+}
+
+test "a press that ends between two cards skips neither" {
+  tab = open_tab("/")
+  tab.key_down("space")
+  wait(300ms)
+  tab.key_up("space")
+  wait_for_visits(tab, 1)
+  expect values(tab) == "FTF"
+}
+
+test "the shade stays down until everything that holds it has let go" {
+  tab = open_tab("/")
+  tab.key_down("space")
+  tab.click(shade_button)
+  expect is_shaded(tab)
+  tab.key_up("space")
+  expect not is_shaded(tab)
+}
+
+test "the shade lifts when the pointer is let go somewhere else" {
+  tab = open_tab("/")
+  tab.hover(shade_button)
+  tab.pointer_down()
+  tab.hover(css("h1"))
+  expect is_shaded(tab)
+  tab.pointer_up()
+  expect not is_shaded(tab)
+}
+
+test "the shade lifts when a touch is interrupted" {
+  tab = open_tab("/")
+  tab.finger_down(shade_button, 20.0, 20.0)
+  expect is_shaded(tab)
+  tab.cancel_touch()
+  expect not is_shaded(tab)
+}
+
+test "Enter holds the button until it's let go, or the focus leaves" {
+  tab = open_tab("/")
+  tab.focus(shade_button)
+  tab.key_down("enter")
+  expect is_shaded(tab)
+  tab.key_up("enter")
+  expect not is_shaded(tab)
+  tab.key_down("enter")
+  tab.click(css("h1"))
+  expect not is_shaded(tab)
+}
+
+test "leaving the tab lifts the shade, and the lamp waits" {
+  tab = open_tab("/")
+  tab.key_down("space")
+  tab.hide()
+  wait(1m)
+  tab.show()
+  wait(200ms)
+  expect not is_shaded(tab) and next_card(tab) == "Red" and values(tab) == "TTF"
+}

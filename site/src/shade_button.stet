@@ -1,0 +1,25 @@
+import icons { Icon }
+import ./shade
+
+pub view ShadeButton() {
+  <button
+    class="shade plain"
+    aria-label="Hold to shade the lamp"
+    aria-pressed={shade.is_down}
+    on.pointerdown={if event.button == 0 { shade.hold(:pointer(event.id)) }}
+    // With a handler for moves, the button hears the pointer lift even after it has slid off.
+    on.pointermove={}
+    on.pointerup={shade.release(:pointer(event.id))}
+    on.pointercancel={shade.release(:pointer(event.id))}
+    on.contextmenu={event.prevent_default()}
+    on.keydown.enter={shade.hold(:enter_key)}
+    on.keyup={if event.key == "Enter" { shade.release(:enter_key) }}
+    on.blur={shade.release(:enter_key)}
+  >
+    <Icon name={if shade.is_down { icons.lightbulb_off } else { icons.lightbulb }}/>
+    <span>
+      if shade.is_down { "The lamp is shaded" } else { "Hold to shade the lamp" }
+    </span>
+    <kbd>"Space"</kbd>
+  </button>
+}

@@ -1,7 +1,10 @@
 import site
 import ./carousel { Carousel }
 import ./keys
+import ./play
+import ./scoreboard { Scoreboard }
 import ./shade_button { ShadeButton }
+import ./victory { Victory }
 
 const config = site.Config { base: "./" }
 
@@ -9,6 +12,9 @@ view Page() {
   <main class="dark" on.keydown={keys.press(event)} on.keyup={keys.release(event)}>
     <header><h1>"The Liars’ Carousel"</h1></header>
     <div class="stage"><Carousel/></div>
-    <div class="side"><ShadeButton/></div>
+    <div class="side">
+      <div class="marquee"><Scoreboard/></div>
+      if play.final_score is some(score) { <Victory score={score}/> } else { <ShadeButton/> }
+    </div>
   </main>
 }

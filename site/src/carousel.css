@@ -3,6 +3,7 @@
 ol { margin: 0; padding: 0; list-style: none }
 
 .hub { fill: var(--night); stroke: var(--brass); stroke-width: 5 }
+.hub.settled { fill: #1d4a3c; stroke: #b9f5d3 }
 text { text-anchor: middle }
 .tally { fill: var(--paper); font: 700 62px var(--font-heading) }
-.caption { fill: var(--haze); font-size: 24px }
+.caption { fill: #d9d2ee; font-size: 24px }

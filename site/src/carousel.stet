@@ -1,5 +1,6 @@
 // The whole picture: the floor, and the cards on top of it.
 import ./card { Card }
+import ./confetti { Confetti }
 import ./lamp { Lamp }
 import ./play
 import ./scenery { Scenery }
@@ -7,18 +8,19 @@ import ./scenery { Scenery }
 pub view Carousel() {
   <div class="carousel">
     <svg viewBox="-500 -500 1000 1000" aria-hidden="true">
-      <Scenery/>
+      <Scenery is_festive={play.is_won}/>
       <Lamp/>
       <Hub/>
     </svg>
     <ol aria-label="The cards, in the order that the lamp visits them">
       for seat in play.ring.seats() { <Card seat={seat}/> }
     </ol>
+    if play.is_won { <Confetti/> }
   </div>
 }
 
 view Hub() {
-  <circle class="hub" r="84"/>
+  <circle class="hub" class.settled={play.is_won} r="84"/>
   <text class="tally" y="8">"{play.ring.agreeing_count(play.truths)}/{play.ring.size()}"</text>
   <text class="caption" y="42">"agree"</text>
 }

@@ -24,7 +24,7 @@ pub fn Game.ring(self) -> read Ring { @puzzle.ring }
 
 pub fn Game.truths(self) -> Truths { @position.truths }
 
-pub fn Game.skips(self) -> Int { @turns.count(turn => turn.beam == :shaded) }
+pub fn Game.skips(self) -> Size { @turns.count(turn => turn.beam == :shaded) }
 
 pub fn Game.is_won(self) -> Bool {
   // A win takes every card agreeing with its statement at once, and nothing else.

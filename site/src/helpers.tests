@@ -18,3 +18,16 @@ pub fn wait_for_visits(tab: BrowserTab, count: Int) {
 }
 
 pub fn is_shaded(tab: BrowserTab) -> Bool { tab.count(css(".lamp.shaded")) == 1 }
+
+// Plays a row such as "oo-o" against the running lamp, holding Space for each dash.
+pub fn ride(tab: BrowserTab, row: Str) {
+  for mark in row.chars {
+    if mark == '-' { tab.key_down("space") }
+    wait_for_visits(tab, 1)
+    if mark == '-' { tab.key_up("space") }
+  }
+}
+
+pub fn skips(tab: BrowserTab) -> Text { tab.texts(css("#skips")).join("") }
+
+pub fn is_won(tab: BrowserTab) -> Bool { tab.count(css(".victory")) == 1 }

@@ -1,6 +1,7 @@
 // The game that's being played, and the lamp's travel between its visits.
 import ./game { Game }
 import ./ring { Beam }
+import ./score { Score }
 import ./shade
 import ./tour
 
@@ -20,10 +21,18 @@ pub var progress = head_start
 pub live ring = @current.ring()
 pub live truths = @current.truths()
 pub live is_won = @current.is_won()
+pub live skips = @current.skips()
+pub live par = @current.puzzle.par()
+pub live final_score: Score? = if @is_won { Score.of(@skips, @par) } else { none }
 
 fn visit(beam: Beam) {
   @current.visit(beam)
   @progress = 0.0
+}
+
+pub fn restart() {
+  @current.rewind(0)
+  @progress = head_start
 }
 
 task circle {

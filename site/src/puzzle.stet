@@ -21,7 +21,7 @@ pub fn Puzzle.of(ring: Ring, start: Position) -> Puzzle? {
 }
 
 // The fewest skips that can win.
-pub fn Puzzle.par(self) -> Int { @chart.at(@start).skips }
+pub fn Puzzle.par(self) -> Size { @chart.at(@start).skips }
 
 // The beams of a perfect game from this position.
 pub fn Puzzle.solution(self, from: Position) -> List<Beam> {

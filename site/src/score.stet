@@ -1,0 +1,18 @@
+// How a win is marked.
+import json { Json }
+
+pub const max_stars = 3
+
+pub type Stars = Int where 1 <= it <= max_stars
+
+pub data Score is Json { skips: Size, stars: Stars }
+
+pub fn Score.of(skips: Size, par: Size) -> Score {
+  claim result.skips == skips
+  claim (result.stars == max_stars) == (skips <= par)
+
+  stars = if skips <= par { 3 } else if skips <= par + 2 { 2 } else { 1 }
+  Score { skips, stars }
+}
+
+expect [2, 3, 4, 5].map(skips => Score.of(skips, 2).stars) == [3, 2, 2, 1]

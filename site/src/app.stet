@@ -1,5 +1,7 @@
 import site
+import widgets/tooltips
 import ./carousel { Carousel }
+import ./controls { Controls }
 import ./keys
 import ./play
 import ./scoreboard { Scoreboard }
@@ -14,7 +16,13 @@ view Page() {
     <div class="stage"><Carousel/></div>
     <div class="side">
       <div class="marquee"><Scoreboard/></div>
-      if play.final_score is some(score) { <Victory score={score}/> } else { <ShadeButton/> }
+      if play.final_score is some(score) {
+        <Victory score={score}/>
+      } else {
+        <ShadeButton/>
+        <Controls/>
+      }
     </div>
+    <tooltips.Tooltips delay={600ms}/>
   </main>
 }

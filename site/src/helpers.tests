@@ -31,3 +31,10 @@ pub fn ride(tab: BrowserTab, row: Str) {
 pub fn skips(tab: BrowserTab) -> Text { tab.texts(css("#skips")).join("") }
 
 pub fn is_won(tab: BrowserTab) -> Bool { tab.count(css(".victory")) == 1 }
+
+// Plays a row such as "oo-o" a card at a time, with the Light and Skip buttons.
+pub fn step_through(tab: BrowserTab, row: Str) {
+  for mark in row.chars {
+    tab.click(if mark == '-' { "Skip" } else { "Light" })
+  }
+}

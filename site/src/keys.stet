@@ -1,5 +1,15 @@
 // The keyboard.
+import widgets/shortcuts
+import ./commands { Command }
 import ./shade
+
+pub const shortcut_list = Command.all.map(command => shortcuts.Command {
+  id: command,
+  label: command.label,
+  keys: command.key,
+})
+
+var listener = shortcuts.Listener()
 
 // Space belongs to the shade wherever the focus is. Otherwise it would press whichever button was
 // clicked last.
@@ -7,6 +17,8 @@ pub fn press(event: KeyEvent) {
   if event.key == " " {
     event.prevent_default()
     shade.hold(:space_key)
+  } else if not event.repeat and @listener.press(event, shortcut_list) is some(command) {
+    commands.run(command)
   }
 }
 

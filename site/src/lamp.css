@@ -1,3 +1,4 @@
+.paused { transition: rotate 220ms ease-out }
 .light, .hood, .glass { transition: opacity 80ms, fill 80ms }
 .arm { stroke: var(--brass); stroke-width: 12 }
 .glass { fill: #fff8dd }

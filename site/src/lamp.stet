@@ -20,6 +20,7 @@ pub view Lamp() {
   </defs>
   <g
     class="lamp"
+    class.paused={play.is_paused}
     class.shaded={shade.is_down}
     style.rotate="{degrees(@seats_traveled, play.ring.size())}deg"
   >

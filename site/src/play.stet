@@ -2,10 +2,9 @@
 import ./game { Game }
 import ./ring { Beam }
 import ./score { Score }
+import ./settings
 import ./shade
 import ./tour
-
-const milliseconds_per_card = 1500.0
 
 // A hidden tab gets no frames, so a long gap counts as a short one.
 const longest_frame = 100.0
@@ -17,6 +16,8 @@ pub var current = Game(tour.stop(1).puzzle())
 
 // How far the lamp has come from the last card toward the next, from 0 to 1.
 pub var progress = head_start
+
+pub var is_paused = Window.matches_media("(prefers-reduced-motion: reduce)")
 
 pub live ring = @current.ring()
 pub live truths = @current.truths()
@@ -30,18 +31,38 @@ fn visit(beam: Beam) {
   @progress = 0.0
 }
 
+pub fn toggle_pause() { @is_paused = not @is_paused }
+
+// Each move that's made by hand pauses the lamp, so that it can't run on past what was asked for.
+pub fn step(beam: Beam) {
+  @is_paused = true
+  visit(beam)
+}
+
+pub fn step_back() {
+  @is_paused = true
+  @current.rewind(@current.turns.size - 1)
+  @progress = head_start
+}
+
+pub fn undo_skip() {
+  @is_paused = true
+  @current.undo_skip()
+  @progress = head_start
+}
+
 pub fn restart() {
   @current.rewind(0)
   @progress = head_start
 }
 
 task circle {
-  run while not @is_won
+  run while not @is_won and not @is_paused
 
   var last_frame = await Window.next_frame()
   loop {
     now = await Window.next_frame()
-    @progress += min(now - last_frame, longest_frame) / milliseconds_per_card
+    @progress += min(now - last_frame, longest_frame) / settings.pace.milliseconds_per_card
     last_frame = now
     if @progress >= 1.0 { visit(shade.beam) }
   }

@@ -15,4 +15,4 @@
 .award { font-size: 2.1rem; line-height: 1 }
 h2 { margin: 0; font-size: 1.6rem }
 p { margin: 0 0 0.5rem; color: var(--haze) }
-.row { justify-content: center; --gap: 0.5rem }
+.row { justify-content: center; margin: 0; padding: 0; border: 0; --gap: 0.5rem }

@@ -4,13 +4,21 @@ import ./score { Score }
 import ./stars { StarRow }
 
 pub view Victory(score: Score) {
+  // This appears under a thumb that may be on its way to the shade button, so it waits a moment.
+  var takes_presses = false
+
+  task wake {
+    await sleep(700ms)
+    @takes_presses = true
+  }
+
   <section class="victory" aria-label="Settled">
     <div class="award"><StarRow count={score.stars}/></div>
     <h2>"Settled in {score.skips.with_noun("skip", "skips")}"</h2>
     <p>{remark(score, play.par)}</p>
-    <div class="row">
+    <fieldset class="row" disabled={not @takes_presses}>
       <button on.click={play.restart()}>"Play again"</button>
-    </div>
+    </fieldset>
   </section>
 }
 

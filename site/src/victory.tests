@@ -29,6 +29,8 @@ test "every card passed in the shade counts, and a sloppy win is told the par" {
 test "playing again starts the same ring afresh" {
   tab = open_tab("/")
   ride(tab, "-o")
+  expect tab.is_disabled("Play again")
+  wait(1s)
   tab.click("Play again")
   expect not is_won(tab) and skips(tab) == "0" and values(tab) == "TTF"
   ride(tab, "o")

@@ -1,0 +1,47 @@
+// The buttons for playing a card at a time, and for taking moves back.
+import icons { Icon }
+import ./commands { Command }
+import ./play
+import ./settings { Pace }
+
+pub view Controls() {
+  <div class="controls">
+    <Control command={:step_back} icon={icons.step_back} label="Back"/>
+    <Control
+      command={:toggle_pause}
+      icon={if play.is_paused { icons.play } else { icons.pause }}
+      label={if play.is_paused { "Run" } else { "Pause" }}
+    />
+    <Control command={:light} icon={icons.lightbulb} label="Light"/>
+    <Control command={:skip} icon={icons.lightbulb_off} label="Skip"/>
+    <Control command={:undo_skip} icon={icons.undo_2} label="Undo skip"/>
+    <Control command={:restart} icon={icons.rotate_ccw} label="Restart"/>
+  </div>
+  <div class="row pace">
+    <span id="pace-label">"Pace"</span>
+    <div class="segmented" role="group" aria-labelledby="pace-label">
+      for pace in Pace.all {
+        <button
+          class="small"
+          aria-pressed={pace == settings.pace}
+          on.click={settings.set_pace(pace)}
+        >
+          {pace.label}
+        </button>
+      }
+    </div>
+  </div>
+}
+
+view Control(command: Command, icon: icons.Drawing, label: Str) {
+  <button
+    class="control"
+    data-tip={command.label}
+    data-tip-keys={command.key.upper_ascii()}
+    disabled={not commands.is_available(command)}
+    on.click={commands.run(command)}
+  >
+    <Icon name={icon}/>
+    {label}
+  </button>
+}

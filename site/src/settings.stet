@@ -1,0 +1,17 @@
+// The player's choices, which the browser remembers.
+import json { Json }
+import storage
+
+pub table Pace | label: Str | milliseconds_per_card: F64 {
+  slow         | "Slow"     | 2600.0
+  steady       | "Steady"   | 1500.0
+  brisk        | "Brisk"    | 750.0
+}
+
+data Settings is Json { pace: Pace = :steady }
+
+live saved = storage.slot("liars-carousel.settings", Settings {})
+
+pub live pace = @saved.value.pace
+
+pub fn set_pace(chosen: Pace) { @saved.change(it => it.pace = chosen) }

@@ -1,11 +1,13 @@
 import site
 import widgets/tooltips
 import ./carousel { Carousel }
+import ./commentary { Commentary }
 import ./controls { Controls }
 import ./keys
 import ./play
 import ./scoreboard { Scoreboard }
 import ./shade_button { ShadeButton }
+import ./tour
 import ./victory { Victory }
 
 const config = site.Config { base: "./" }
@@ -21,6 +23,7 @@ view Page() {
       } else {
         <ShadeButton/>
         <Controls/>
+        <Commentary tip={tour.stop(1).tip}/>
       }
     </div>
     <tooltips.Tooltips delay={600ms}/>

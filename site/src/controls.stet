@@ -30,12 +30,12 @@ pub view Controls() {
         </button>
       }
     </div>
+    <Control command={:hint} icon={icons.wand_sparkles} label="Hint"/>
   </div>
 }
 
 view Control(command: Command, icon: icons.Drawing, label: Str) {
   <button
-    class="control"
     data-tip={command.label}
     data-tip-keys={command.key.upper_ascii()}
     disabled={not commands.is_available(command)}

@@ -7,7 +7,7 @@ pub fn values(tab: BrowserTab) -> Text {
   tab.texts(css(".placard .value")).map(value => if value == "true" { "T" } else { "F" }).join("")
 }
 
-pub fn next_card(tab: BrowserTab) -> Text { tab.texts(css(".next .heading .name")).join("") }
+pub fn next_card(tab: BrowserTab) -> Text { text_of(tab, ".next .heading .name") }
 
 // Waits until the running lamp has reached this many more cards.
 pub fn wait_for_visits(tab: BrowserTab, count: Int) {
@@ -28,7 +28,7 @@ pub fn ride(tab: BrowserTab, row: Str) {
   }
 }
 
-pub fn skips(tab: BrowserTab) -> Text { tab.texts(css("#skips")).join("") }
+pub fn skips(tab: BrowserTab) -> Text { text_of(tab, "#skips") }
 
 pub fn is_won(tab: BrowserTab) -> Bool { tab.count(css(".victory")) == 1 }
 
@@ -38,3 +38,5 @@ pub fn step_through(tab: BrowserTab, row: Str) {
     tab.click(if mark == '-' { "Skip" } else { "Light" })
   }
 }
+
+pub fn text_of(tab: BrowserTab, selector: Str) -> Text { tab.texts(css(selector)).join("") }

@@ -19,16 +19,26 @@ pub var progress = head_start
 
 pub var is_paused = Window.matches_media("(prefers-reduced-motion: reduce)")
 
+// A hint follows the lamp until the next skip, but it counts against the whole try.
+pub var shows_hint = false
+var was_hinted = false
+
 pub live ring = @current.ring()
 pub live truths = @current.truths()
 pub live is_won = @current.is_won()
 pub live skips = @current.skips()
 pub live par = @current.puzzle.par()
-pub live final_score: Score? = if @is_won { Score.of(@skips, @par) } else { none }
+
+pub live final_score: Score? = if @is_won {
+  Score.of(@skips, @par, was_hinted: @was_hinted)
+} else {
+  none
+}
 
 fn visit(beam: Beam) {
   @current.visit(beam)
   @progress = 0.0
+  if beam == :shaded { @shows_hint = false }
 }
 
 pub fn toggle_pause() { @is_paused = not @is_paused }
@@ -51,8 +61,16 @@ pub fn undo_skip() {
   @progress = head_start
 }
 
+pub fn ask_for_hint() {
+  @is_paused = true
+  @shows_hint = true
+  @was_hinted = true
+}
+
 pub fn restart() {
   @current.rewind(0)
+  @shows_hint = false
+  @was_hinted = false
   @progress = head_start
 }
 

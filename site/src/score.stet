@@ -7,12 +7,13 @@ pub type Stars = Int where 1 <= it <= max_stars
 
 pub data Score is Json { skips: Size, stars: Stars }
 
-pub fn Score.of(skips: Size, par: Size) -> Score {
+pub fn Score.of(skips: Size, par: Size, was_hinted: Bool = false) -> Score {
   claim result.skips == skips
-  claim (result.stars == max_stars) == (skips <= par)
+  claim (result.stars == max_stars) == (skips <= par and not was_hinted)
 
-  stars = if skips <= par { 3 } else if skips <= par + 2 { 2 } else { 1 }
+  stars = if skips <= par and not was_hinted { 3 } else if skips - par <= 2 { 2 } else { 1 }
   Score { skips, stars }
 }
 
 expect [2, 3, 4, 5].map(skips => Score.of(skips, 2).stars) == [3, 2, 2, 1]
+expect [2, 3, 4, 5].map(skips => Score.of(skips, 2, was_hinted: true).stars) == [2, 2, 2, 1]

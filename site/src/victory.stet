@@ -1,6 +1,6 @@
 // What takes the place of the controls once a ring is settled.
 import ./play
-import ./score { Score }
+import ./score { Score, max_stars }
 import ./stars { StarRow }
 
 pub view Victory(score: Score) {
@@ -24,6 +24,9 @@ pub view Victory(score: Score) {
 
 fn remark(score: Score, par: Int) -> Text {
   if score.skips > par { return "Every card agrees, but it can be done in {par}." }
+  if score.stars < max_stars {
+    return "That’s par. Do it without a hint for the third star."
+  }
 
   "That’s par. Nobody can do it in fewer."
 }

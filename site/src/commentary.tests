@@ -1,0 +1,48 @@
+import test_tabs { css, open_tab, role, wait }
+import ./helpers { next_card, step_through, text_of }
+
+with test_tabs
+
+test "the forecast says what the light will do" {
+  tab = open_tab("/")
+  expect text_of(tab, "#forecast") == "Red’s statement is false, so if lit it will flip to false."
+  step_through(tab, "--")
+  expect text_of(tab, "#forecast") == "Gold’s statement is false, so if lit it will stay false."
+  step_through(tab, "ooo")
+  expect text_of(tab, "#forecast") == "Gold’s statement is true, so if lit it will flip to true."
+}
+
+test "a hint pauses the lamp, counts down, and goes once a skip is made" {
+  tab = open_tab("/")
+  step_through(tab, "o")
+  tab.click("Run")
+  tab.click("Hint")
+  wait(5s)
+  expect next_card(tab) == "Blue" and text_of(tab, "#hint") == "Light 1 more card, then skip Gold."
+  step_through(tab, "o")
+  expect text_of(tab, "#hint") == "Skip Gold now."
+  step_through(tab, "-")
+  expect tab.count(css("#hint")) == 0
+  tab.click("Hint")
+  expect text_of(tab, "#hint") == "No more skips are needed. Let the lamp run."
+}
+
+test "a hint says when par has been thrown away" {
+  tab = open_tab("/")
+  step_through(tab, "o-")
+  tab.click("Hint")
+  expect text_of(tab, "#hint").ends_with("Par is out of reach from here, but you can finish in 2.")
+}
+
+test "a hint costs the third star, but only for that try" {
+  tab = open_tab("/")
+  tab.click("Hint")
+  step_through(tab, "-")
+  tab.click("Undo skip")
+  step_through(tab, "-o")
+  expect tab.is_visible(css(".award [aria-label='2 of 3 stars']"))
+  expect tab.is_visible("That’s par. Do it without a hint for the third star.")
+  tab.press("r")
+  step_through(tab, "-o")
+  expect tab.is_visible(css(".award [aria-label='3 of 3 stars']"))
+}

@@ -1,0 +1,32 @@
+// What the page says about a game in progress.
+import ./game { Game }
+import ./wording { Piece, value_name }
+
+// What the lamp will do to the next card, unless it's shaded.
+pub fn forecast(game: Game) -> List<Piece> {
+  seat = game.position.lamp
+  verdict = value_name(game.ring().verdict(seat, game.truths()))
+  outcome = if game.ring().agrees(seat, game.truths()) { "stay" } else { "flip to" }
+  [:name(seat), :words("’s statement is {verdict}, so if lit it will {outcome} {verdict}.")]
+}
+
+pub fn hint(game: Game) -> List<Piece> {
+  var pieces = next_move(game)
+  if game.best_finish() > game.puzzle.par() {
+    pieces.push(
+      :words(" Par is out of reach from here, but you can finish in {game.best_finish()}.")
+    )
+  }
+
+  pieces
+}
+
+fn next_move(game: Game) -> List<Piece> {
+  advice = game.advice() else return [:words("No more skips are needed. Let the lamp run.")]
+  if advice.wait == 0 {
+    return [:words("Skip "), :name(advice.seat), :words(" now.")]
+  }
+
+  lit = advice.wait.with_noun("more card", "more cards")
+  [:words("Light {lit}, then skip "), :name(advice.seat), :words(".")]
+}

@@ -13,6 +13,9 @@ header { grid-area: top; display: flex; align-items: center; gap: 0.1rem }
 h1 { margin: 0 auto 0 0; color: var(--lamplight); font-size: 1.6rem; font-style: italic; white-space: nowrap }
 .stage { grid-area: stage; position: sticky; top: 1rem; align-self: start }
 .side { grid-area: side; display: flex; flex-direction: column; gap: 0.75rem; min-width: 0 }
+.marquee { display: flex; align-items: center; justify-content: space-between; gap: 1rem }
+hgroup p { margin: 0; color: var(--haze); font-size: 0.75rem; letter-spacing: 0.08em; text-transform: uppercase }
+h2 { margin: 0; font-size: 1.4rem }
 
 @media (max-width: 52rem) and (orientation: portrait) {
   main {

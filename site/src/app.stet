@@ -1,4 +1,5 @@
 import site
+import widgets/toasts
 import widgets/tooltips
 import ./carousel { Carousel }
 import ./commentary { Commentary }
@@ -7,7 +8,6 @@ import ./keys
 import ./play
 import ./scoreboard { Scoreboard }
 import ./shade_button { ShadeButton }
-import ./tour
 import ./victory { Victory }
 
 const config = site.Config { base: "./" }
@@ -15,17 +15,21 @@ const config = site.Config { base: "./" }
 view Page() {
   <main class="dark" on.keydown={keys.press(event)} on.keyup={keys.release(event)}>
     <header><h1>"The Liars’ Carousel"</h1></header>
-    <div class="stage"><Carousel/></div>
+    <div class="stage"><Carousel key={play.ticket.code()}/></div>
     <div class="side">
-      <div class="marquee"><Scoreboard/></div>
+      <div class="marquee">
+        <hgroup><p>{play.ticket.series()}</p><h2>{play.ticket.title()}</h2></hgroup>
+        <Scoreboard/>
+      </div>
       if play.final_score is some(score) {
         <Victory score={score}/>
       } else {
         <ShadeButton/>
         <Controls/>
-        <Commentary tip={tour.stop(1).tip}/>
+        <Commentary tip={play.ticket.tip()}/>
       }
     </div>
+    <toasts.ToastList/>
     <tooltips.Tooltips delay={600ms}/>
   </main>
 }

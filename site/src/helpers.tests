@@ -40,3 +40,5 @@ pub fn step_through(tab: BrowserTab, row: Str) {
 }
 
 pub fn text_of(tab: BrowserTab, selector: Str) -> Text { tab.texts(css(selector)).join("") }
+
+pub fn title(tab: BrowserTab) -> Text { text_of(tab, ".marquee h2") }

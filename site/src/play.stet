@@ -1,10 +1,11 @@
 // The game that's being played, and the lamp's travel between its visits.
+import ./booth
 import ./game { Game }
 import ./ring { Beam }
 import ./score { Score }
 import ./settings
 import ./shade
-import ./tour
+import ./ticket { Ticket }
 
 // A hidden tab gets no frames, so a long gap counts as a short one.
 const longest_frame = 100.0
@@ -12,7 +13,8 @@ const longest_frame = 100.0
 // The lamp sets off from clear of the last card, with most of the way to the next still to go.
 const head_start = 0.3
 
-pub var current = Game(tour.stop(1).puzzle())
+pub var ticket = booth.first_ticket()
+pub var current = Game(@ticket.puzzle())
 
 // How far the lamp has come from the last card toward the next, from 0 to 1.
 pub var progress = head_start
@@ -72,6 +74,12 @@ pub fn restart() {
   @shows_hint = false
   @was_hinted = false
   @progress = head_start
+}
+
+pub fn open(chosen: Ticket) {
+  @ticket = chosen
+  @current = Game(chosen.puzzle())
+  restart()
 }
 
 task circle {

@@ -1,4 +1,5 @@
 // What takes the place of the controls once a ring is settled.
+import ./booth
 import ./play
 import ./score { Score, max_stars }
 import ./stars { StarRow }
@@ -17,6 +18,9 @@ pub view Victory(score: Score) {
     <h2>"Settled in {score.skips.with_noun("skip", "skips")}"</h2>
     <p>{remark(score, play.par)}</p>
     <fieldset class="row" disabled={not @takes_presses}>
+      <button class="primary" autofocus={@takes_presses} on.click={booth.go_to_next()}>
+        "Next ring"
+      </button>
       <button on.click={play.restart()}>"Play again"</button>
     </fieldset>
   </section>

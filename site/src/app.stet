@@ -1,3 +1,4 @@
+import icons { Icon }
 import site
 import widgets/toasts
 import widgets/tooltips
@@ -5,6 +6,8 @@ import ./carousel { Carousel }
 import ./commentary { Commentary }
 import ./controls { Controls }
 import ./keys
+import ./overlay
+import ./picker { Picker }
 import ./play
 import ./scoreboard { Scoreboard }
 import ./shade_button { ShadeButton }
@@ -14,7 +17,12 @@ const config = site.Config { base: "./" }
 
 view Page() {
   <main class="dark" on.keydown={keys.press(event)} on.keyup={keys.release(event)}>
-    <header><h1>"The Liars’ Carousel"</h1></header>
+    <header>
+      <h1>"The Liars’ Carousel"</h1>
+      <button class="ghost" on.click={overlay.show(:rings)}>
+        <Icon name={icons.ticket}/>"Rings"
+      </button>
+    </header>
     <div class="stage"><Carousel key={play.ticket.code()}/></div>
     <div class="side">
       <div class="marquee">
@@ -29,6 +37,7 @@ view Page() {
         <Commentary tip={play.ticket.tip()}/>
       }
     </div>
+    if overlay.shown is some(:rings) { <Picker/> }
     <toasts.ToastList/>
     <tooltips.Tooltips delay={600ms}/>
   </main>

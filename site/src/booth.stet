@@ -3,13 +3,16 @@ import router
 import widgets/toasts
 import ./dealer { Level }
 import ./play
+import ./records
 import ./ticket { Ticket, seed_count }
 import ./tour
 
 live asked_code = router.query("ring")
 
 // The ring to open with.
-pub fn first_ticket() -> Ticket { asked_ticket() else :tour(1) }
+pub fn first_ticket() -> Ticket {
+  asked_ticket() else :tour(records.first_unwon_stop() else tour.length)
+}
 
 fn asked_ticket() -> Ticket? { Ticket.parse(try @asked_code) }
 

@@ -42,3 +42,9 @@ pub fn step_through(tab: BrowserTab, row: Str) {
 pub fn text_of(tab: BrowserTab, selector: Str) -> Text { tab.texts(css(selector)).join("") }
 
 pub fn title(tab: BrowserTab) -> Text { text_of(tab, ".marquee h2") }
+
+// Opens the dialog of rings, and picks one by its title.
+pub fn pick(tab: BrowserTab, name: Str) {
+  tab.click("Rings")
+  tab.click(css(".stub b", text: name))
+}

@@ -1,6 +1,7 @@
 // The keyboard.
 import widgets/shortcuts
 import ./commands { Command }
+import ./overlay
 import ./shade
 
 pub const shortcut_list = Command.all.map(command => shortcuts.Command {
@@ -23,7 +24,7 @@ pub fn press(event: KeyEvent) {
 }
 
 pub fn release(event: KeyEvent) {
-  if event.key == " " {
+  if event.key == " " and overlay.shown is none {
     event.prevent_default()
     shade.release(:space_key)
   }

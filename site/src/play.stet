@@ -1,6 +1,8 @@
 // The game that's being played, and the lamp's travel between its visits.
 import ./booth
 import ./game { Game }
+import ./overlay
+import ./records
 import ./ring { Beam }
 import ./score { Score }
 import ./settings
@@ -41,6 +43,7 @@ fn visit(beam: Beam) {
   @current.visit(beam)
   @progress = 0.0
   if beam == :shaded { @shows_hint = false }
+  if @final_score is some(score) { records.add(@ticket, score) }
 }
 
 pub fn toggle_pause() { @is_paused = not @is_paused }
@@ -83,7 +86,7 @@ pub fn open(chosen: Ticket) {
 }
 
 task circle {
-  run while not @is_won and not @is_paused
+  run while not @is_won and not @is_paused and overlay.shown is none
 
   var last_frame = await Window.next_frame()
   loop {

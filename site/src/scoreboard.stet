@@ -1,8 +1,12 @@
 import ./play
+import ./records
 
 pub view Scoreboard() {
   <dl class="scoreboard">
     <div><dt>"Skips"</dt><dd id="skips" class.over={play.skips > play.par}>{play.skips}</dd></div>
     <div><dt>"Par"</dt><dd id="par">{play.par}</dd></div>
+    if records.best(play.ticket) is some(best) {
+      <div><dt>"Best"</dt><dd id="best">{best.skips}</dd></div>
+    }
   </dl>
 }

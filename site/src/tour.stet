@@ -9,6 +9,8 @@ pub type Number = Int where 1 <= it <= length
 
 pub data Stop { title: Text, tip: Text, statements: List<Statement>, true_seats: List<Seat> }
 
+pub fn numbers() -> List<Number> { List.filled_by(length, i => Number(i + 1)) }
+
 pub fn stop(number: Number) -> Stop { stops[number - 1] }
 
 pub fn Stop.puzzle(self) -> Puzzle {

@@ -1,0 +1,71 @@
+// The dialog for choosing a ring.
+import icons { Icon }
+import locale
+import widgets/dialog
+import ./booth
+import ./dealer { Level }
+import ./overlay
+import ./play
+import ./records
+import ./score { max_stars }
+import ./stars { StarRow }
+import ./ticket { Ticket }
+import ./tour
+
+pub view Picker() {
+  var today = locale.local_date(Clock.now())
+
+  <dialog.Dialog class="wide-dialog" aria-label="Choose a ring" on.close={overlay.close()}>
+    <header>
+      <h2>"Choose a ring"</h2>
+      <button class="ghost icon" aria-label="Close" on.click={overlay.close()}>
+        <Icon name={icons.x}/>
+      </button>
+    </header>
+    <h3>
+      "The tour"
+      <small id="tour-stars">"{records.tour_stars} of {tour.length * max_stars} stars"</small>
+    </h3>
+    <div class="tickets">
+      for number in tour.numbers() {
+        <Stub ticket={:tour(number)} note="{number} · {tour.stop(number).statements.size} cards"/>
+      }
+    </div>
+    <h3>"Deal a new one"</h3>
+    <div class="tickets">
+      for level in Level.all {
+        <button
+          class="stub plain"
+          aria-label={level.label}
+          on.click={
+            overlay.close()
+            booth.deal(level)
+          }
+        >
+          <b>{level.label}</b>
+          <small>"{level.size} cards, par {level.par}"</small>
+        </button>
+      }
+    </div>
+    if @today is some(day) {
+      <h3>"The same for everyone"</h3>
+      <div class="tickets daily"><Stub ticket={:daily(day)} note={locale.date(day)}/></div>
+    }
+  </dialog.Dialog>
+}
+
+view Stub(ticket: Ticket, note: Str) {
+  <button
+    class="stub plain"
+    aria-current={if ticket == play.ticket { "true" }}
+    autofocus={ticket == play.ticket}
+    on.click={
+      overlay.close()
+      booth.go_to(ticket)
+    }
+  >
+    <small>{note}</small>
+    <b>{ticket.title()}</b>
+    <StarRow count={records.stars(ticket)}/>
+  </button>
+}

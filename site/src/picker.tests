@@ -1,0 +1,49 @@
+import test_tabs { css, open_tab, wait }
+import time
+import ./helpers {
+  is_shaded, next_card, pick, skips, step_through, text_of, title, wait_for_visits,
+}
+
+with test_tabs
+
+test "the lamp waits while the dialog is open, and the shade doesn't stick" {
+  tab = open_tab("/")
+  tab.key_down("space")
+  tab.click("Rings")
+  tab.key_up("space")
+  wait(10s)
+  tab.press("s")
+  expect next_card(tab) == "Red" and skips(tab) == "0"
+  tab.press("escape")
+  wait_for_visits(tab, 1)
+  expect not is_shaded(tab) and skips(tab) == "0"
+}
+
+test "picking a ring leaves the last one's skips and hint behind" {
+  tab = open_tab("/")
+  step_through(tab, "o-")
+  tab.click("Hint")
+  pick(tab, "Mob Rule")
+  expect title(tab) == "Mob Rule" and tab.count(css("dialog")) == 0
+  expect skips(tab) == "0" and text_of(tab, "#par") == "3" and tab.count(css("#hint")) == 0
+}
+
+test "each level deals what its button says, and a reload deals it again" {
+  (level, size, par) = each(("Easy", 4, 2), ("Medium", 6, 2), ("Hard", 7, 3), ("Fiendish", 8, 4))
+  tab = open_tab("/")
+  tab.click("Rings")
+  expect text_of(tab, ".stub[aria-label={level}] small") == "{size} cards, par {par}"
+  tab.click(level)
+  dealt = tab.texts(css(".statement"))
+  expect dealt.size == size and text_of(tab, "#par") == "{par}"
+  tab.reload()
+  expect tab.texts(css(".statement")) == dealt
+}
+
+test "two people get the same ring of the day" {
+  (mine, theirs) = (open_tab("/"), open_tab("/", browser: "phone"))
+  for tab in [mine, theirs] { pick(tab, "The Ring of the Day") }
+
+  expect mine.address() == "/?ring=day-{time.date(Clock.now())}"
+  expect mine.texts(css(".statement")) == theirs.texts(css(".statement"))
+}

@@ -6,6 +6,7 @@ import ./carousel { Carousel }
 import ./commentary { Commentary }
 import ./controls { Controls }
 import ./keys
+import ./ledger { Ledger }
 import ./overlay
 import ./picker { Picker }
 import ./play
@@ -36,6 +37,7 @@ view Page() {
         <Controls/>
         <Commentary tip={play.ticket.tip()}/>
       }
+      <Ledger/>
     </div>
     if overlay.shown is some(:rings) { <Picker/> }
     <toasts.ToastList/>

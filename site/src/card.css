@@ -18,7 +18,11 @@
   border-radius: 2cqw;
   box-shadow: 0 0.8cqw 2cqw #000a;
   font-family: var(--font-heading);
+  font-weight: 400;
   line-height: 1.06;
+  white-space: normal;
+  cursor: pointer;
+  touch-action: manipulation;
 }
 
 /* The two sides have an animation each, so that changing sides starts it afresh. */
@@ -33,26 +37,27 @@
 .portrait { margin: -2.4cqw -0.6cqw 0 -1.4cqw }
 .statement { grid-column: 1 / -1; align-self: center; font-size: 2.8cqw; text-align: center; text-wrap: balance }
 
-.standing {
+.standing, .guess {
   position: absolute;
-  bottom: 0;
-  left: 50%;
   display: flex;
   align-items: center;
   gap: 0.3em;
   padding: 0.25em 0.7em;
   border-radius: 1em;
-  background: var(--quarrel);
   color: var(--night);
   font-size: 1.7cqw;
   font-weight: 700;
   line-height: 1;
-  translate: -50% 45%;
+  white-space: nowrap;
+  pointer-events: none;
 }
 
+.guess { top: 0; left: 0.6cqw; border-radius: 0.3em; background: #fdf08a; translate: 0 -62%; rotate: -3deg }
+.guess.clashes { background: var(--quarrel) }
+.standing { bottom: 0; left: 50%; background: var(--quarrel); translate: -50% 45% }
 .standing.agrees { background: #1d4a3c; color: #b9f5d3 }
 
-.next .placard { outline: 0.35cqw dashed var(--lamplight); outline-offset: 0.45cqw }
+.next .placard:not(:focus-visible) { outline: 0.35cqw dashed var(--lamplight); outline-offset: 0.45cqw }
 
 /* This shows for a moment what the lamp did, whatever the shade has done since. */
 .visit {
@@ -73,6 +78,6 @@
   .statement { font-size: 3.1cqw; line-height: 1 }
   .heading .name { font-size: 3.4cqw }
   .value { font-size: 2.4cqw; letter-spacing: 0.06em }
-  .standing { font-size: 2.3cqw; padding-block: 0.15em }
+  .standing, .guess { font-size: 2.3cqw; padding-block: 0.15em }
   .placard { padding-inline: 0.4cqw }
 }

@@ -2,26 +2,39 @@
 import icons { Icon }
 import ./face { Face }
 import ./floor_plan
+import ./pencil { Pencil }
 import ./play
 import ./sentence { Sentence }
 import ./statement { Seat }
 import ./wording { color_of, value_name }
 
-pub view Card(seat: Seat) {
+// `examined` is the card that the pointer or the focus is on.
+pub view Card(seat: Seat, edit pencil: Pencil, edit examined: Seat?) {
   live color = color_of(seat)
   live is_true = play.truths.at(seat)
-  live agrees = play.ring.agrees(seat, play.truths)
   live middle = floor_plan.seat_point(seat, play.ring.size())
-  live is_next = play.current.position.lamp == seat and not play.is_won
+
+  fn leave() {
+    if @examined == seat { @examined = none }
+  }
 
   <li
     id={@color.name}
     class="seat color-{@color.name}"
-    class.next={@is_next}
+    class.next={play.current.position.lamp == seat and not play.is_won}
     style.left="{50.0 + @middle.x / 10.0}%"
     style.top="{50.0 + @middle.y / 10.0}%"
+    on.pointerenter={@examined = seat}
+    on.pointerleave={leave()}
   >
-    <div class="placard" class.true={@is_true} class.false={not @is_true}>
+    <button
+      class="placard plain"
+      class.true={@is_true}
+      class.false={not @is_true}
+      on.click={@pencil.cycle(seat)}
+      on.keyup.tab={@examined = seat}
+      on.blur={leave()}
+    >
       <span class="heading">
         <b class="name">{@color.label}</b>
         <span class="value">{value_name(@is_true)}</span>
@@ -30,15 +43,29 @@ pub view Card(seat: Seat) {
       <span class="statement">
         <Sentence pieces={wording.sentence(play.ring.statements[seat])}/>
       </span>
-    </div>
-    <span class="standing" class.agrees={@agrees}>
-      <Icon name={if @agrees { icons.check } else { icons.zap }}/>
-      if @agrees { "agrees" } else { "disagrees" }
-    </span>
+    </button>
+    <Standing agrees={play.ring.agrees(seat, play.truths)}/>
+    if @pencil.guess(seat) is some(guess) {
+      <Guess value={guess} clashes={@pencil.clashes(play.ring, seat)}/>
+    }
     if play.current.turns.last() is some(turn) and turn.from.lamp == seat {
       <span class="visit {turn.beam.name}">
         if turn.beam == :shaded { "skipped" }
       </span>
     }
   </li>
+}
+
+view Standing(agrees: Bool) {
+  <span class="standing" class.agrees={agrees}>
+    <Icon name={if agrees { icons.check } else { icons.zap }}/>
+    if agrees { "agrees" } else { "disagrees" }
+  </span>
+}
+
+view Guess(value: Bool, clashes: Bool) {
+  <span class="guess" class.clashes={clashes}>
+    <Icon name={icons.pencil}/>
+    if clashes { "can’t end {value_name(value)}" } else { "ends {value_name(value)}?" }
+  </span>
 }

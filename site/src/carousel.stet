@@ -2,18 +2,27 @@
 import ./card { Card }
 import ./confetti { Confetti }
 import ./lamp { Lamp }
+import ./pencil { Pencil }
 import ./play
 import ./scenery { Scenery }
+import ./statement { Seat }
+import ./threads { Threads }
 
 pub view Carousel() {
+  var pencil = Pencil()
+  var examined: Seat? = none
+
   <div class="carousel">
     <svg viewBox="-500 -500 1000 1000" aria-hidden="true">
       <Scenery is_festive={play.is_won}/>
+      if @examined is some(speaker) { <Threads speaker={speaker}/> }
       <Lamp/>
       <Hub/>
     </svg>
     <ol aria-label="The cards, in the order that the lamp visits them">
-      for seat in play.ring.seats() { <Card seat={seat}/> }
+      for seat in play.ring.seats() {
+        <Card seat={seat} pencil={edit @pencil} examined={edit @examined}/>
+      }
     </ol>
     if play.is_won { <Confetti/> }
   </div>

@@ -1,0 +1,28 @@
+// The player's guesses at how the ring ends. They have no effect on the game.
+import ./ring { Ring }
+import ./statement { Seat, Truths }
+
+pub type Pencil { guesses: Map<Seat, Bool> }
+
+pub fn Pencil.new() -> Pencil { Pencil { guesses: Map() } }
+
+pub fn Pencil.guess(self, seat: Seat) -> Bool? { copy @guesses.get(seat) }
+
+// A guess goes from true to false, and is then rubbed out.
+pub fn Pencil.cycle(edit self, seat: Seat) {
+  match @guess(seat) {
+    none => @guesses[seat] = true
+    some(true) => @guesses[seat] = false
+    some(false) => _ = @guesses.swap_remove(seat)
+  }
+}
+
+// Whether this card would disagree, however the cards that have no guess were turned.
+pub fn Pencil.clashes(self, ring: Ring, seat: Seat) -> Bool {
+  @guesses.has(seat)
+    and not ring.patterns().any(truths => @allows(truths) and ring.agrees(seat, truths))
+}
+
+fn Pencil.allows(self, truths: Truths) -> Bool {
+  @guesses.all((seat, value) => truths.at(seat) == value)
+}

@@ -1,0 +1,45 @@
+import test_tabs { css, open_tab }
+import ./helpers { pick, text_of, values }
+
+with test_tabs
+
+test "clicking a card pencils in a guess, and doesn't turn the card" {
+  tab = open_tab("/")
+  tab.click("Pause")
+  for guess in ["ends true?", "ends false?", ""] {
+    tab.click(css("#gold button"))
+    expect text_of(tab, "#gold .guess") == guess and values(tab) == "TTF"
+  }
+}
+
+test "a guess that the other guesses rule out says so" {
+  tab = open_tab("/")
+  tab.click(css("#blue button"))
+  tab.click(css("#red button"))
+  expect tab.texts(css(".guess")) == ["can’t end true", "ends true?"]
+
+  // With Red lying, Blue's neighbors can't both be right, whatever Gold is.
+  tab.click(css("#red button"))
+  expect tab.texts(css(".guess")) == ["ends false?", "can’t end true"]
+}
+
+test "guesses outlast a restart, but stay with their ring" {
+  tab = open_tab("/")
+  tab.click(css("#red button"))
+  tab.click("Restart")
+  expect tab.count(css(".guess")) == 1
+  pick(tab, "Bad Neighbors")
+  expect tab.count(css(".guess")) == 0
+}
+
+test "pointing at a card draws a thread to each card that it speaks of" {
+  tab = open_tab("/?ring=tour-2")
+  tab.hover(css("#gold button"))
+  expect tab.count(css(".thread")) == 1
+  expect tab.attribute(css(".thread.color-red"), "d") == "M 0.0 368.0 Q 0.0 0.0 0.0 -368.0"
+  tab.hover(css("#red button"))
+  expect tab.count(css(".thread")) == 2
+    and tab.count(css(".thread.color-blue, .thread.color-green")) == 2
+  tab.hover(css("h1"))
+  expect tab.count(css(".thread")) == 0
+}

@@ -9,8 +9,6 @@ main {
   background: radial-gradient(circle at 36% 48%, #35204f, var(--night) 68%);
 }
 
-header { grid-area: top; display: flex; align-items: center; gap: 0.1rem }
-h1 { margin: 0 auto 0 0; color: var(--lamplight); font-size: 1.6rem; font-style: italic; white-space: nowrap }
 .stage { grid-area: stage; position: sticky; top: 1rem; align-self: start }
 .side { grid-area: side; display: flex; flex-direction: column; gap: 0.75rem; min-width: 0 }
 .marquee { display: flex; align-items: center; justify-content: space-between; gap: 1rem }
@@ -24,6 +22,5 @@ h2 { margin: 0; font-size: 1.4rem }
     padding: 0.5rem 0.75rem 2rem;
   }
 
-  h1 { font-size: 1.3rem }
   .stage { position: static; margin-inline: -0.6rem }
 }

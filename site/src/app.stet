@@ -1,4 +1,3 @@
-import icons { Icon }
 import site
 import widgets/toasts
 import widgets/tooltips
@@ -12,18 +11,14 @@ import ./picker { Picker }
 import ./play
 import ./scoreboard { Scoreboard }
 import ./shade_button { ShadeButton }
+import ./top_bar { TopBar }
 import ./victory { Victory }
 
 const config = site.Config { base: "./" }
 
 view Page() {
   <main class="dark" on.keydown={keys.press(event)} on.keyup={keys.release(event)}>
-    <header>
-      <h1>"The Liars’ Carousel"</h1>
-      <button class="ghost" on.click={overlay.show(:rings)}>
-        <Icon name={icons.ticket}/>"Rings"
-      </button>
-    </header>
+    <TopBar/>
     <div class="stage"><Carousel key={play.ticket.code()}/></div>
     <div class="side">
       <div class="marquee">

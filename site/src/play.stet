@@ -1,6 +1,7 @@
 // The game that's being played, and the lamp's travel between its visits.
 import ./booth
 import ./game { Game }
+import ./music_box
 import ./overlay
 import ./records
 import ./ring { Beam }
@@ -8,6 +9,7 @@ import ./score { Score }
 import ./settings
 import ./shade
 import ./ticket { Ticket }
+import ./tune
 
 // A hidden tab gets no frames, so a long gap counts as a short one.
 const longest_frame = 100.0
@@ -42,6 +44,7 @@ pub live final_score: Score? = if @is_won {
 fn visit(beam: Beam) {
   @current.visit(beam)
   @progress = 0.0
+  music_box.play(tune.notes(@current))
   if beam == :shaded { @shows_hint = false }
   if @final_score is some(score) { records.add(@ticket, score) }
 }

@@ -41,10 +41,6 @@
 .name { color: var(--bright); font-weight: 700 }
 .true .name { color: var(--deep) }
 
-dialog.wide-dialog { width: min(44rem, 100vw - 1.5rem); max-width: none }
-dialog > header { display: flex; align-items: center; justify-content: space-between }
-dialog > header h2 { margin: 0; color: var(--lamplight); font-size: 1.5rem }
-
 @media (prefers-reduced-motion: reduce) {
   *, ::before, ::after { animation: none !important; transition: none !important }
 }

@@ -4,6 +4,7 @@ import widgets/tooltips
 import ./carousel { Carousel }
 import ./commentary { Commentary }
 import ./controls { Controls }
+import ./help { Help }
 import ./keys
 import ./ledger { Ledger }
 import ./overlay
@@ -35,6 +36,7 @@ view Page() {
       <Ledger/>
     </div>
     if overlay.shown is some(:rings) { <Picker/> }
+    if overlay.shown is some(:help) { <Help/> }
     <toasts.ToastList/>
     <tooltips.Tooltips delay={600ms}/>
   </main>

@@ -1,7 +1,7 @@
 // Which dialog is open. The lamp waits for as long as one is.
 import ./shade
 
-pub type Overlay = rings
+pub type Overlay = rings | help
 
 pub var shown: Overlay? = none
 

@@ -1,10 +1,9 @@
 // The dialog for choosing a ring.
-import icons { Icon }
 import locale
-import widgets/dialog
 import ./booth
 import ./dealer { Level }
 import ./overlay
+import ./panel { Panel }
 import ./play
 import ./records
 import ./score { max_stars }
@@ -15,13 +14,7 @@ import ./tour
 pub view Picker() {
   var today = locale.local_date(Clock.now())
 
-  <dialog.Dialog class="wide-dialog" aria-label="Choose a ring" on.close={overlay.close()}>
-    <header>
-      <h2>"Choose a ring"</h2>
-      <button class="ghost icon" aria-label="Close" on.click={overlay.close()}>
-        <Icon name={icons.x}/>
-      </button>
-    </header>
+  <Panel title="Choose a ring">
     <h3>
       "The tour"
       <small id="tour-stars">"{records.tour_stars} of {tour.length * max_stars} stars"</small>
@@ -51,7 +44,7 @@ pub view Picker() {
       <h3>"The same for everyone"</h3>
       <div class="tickets daily"><Stub ticket={:daily(day)} note={locale.date(day)}/></div>
     }
-  </dialog.Dialog>
+  </Panel>
 }
 
 view Stub(ticket: Ticket, note: Str) {

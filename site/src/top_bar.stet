@@ -17,5 +17,14 @@ pub view TopBar() {
     >
       <Icon name={if music_box.is_on { icons.volume_2 } else { icons.volume_x }}/>
     </button>
+    <button
+      class="ghost icon"
+      aria-label="How to play"
+      data-tip="How to play"
+      on.click={overlay.show(:help)}
+    >
+      <Icon name={icons.circle_question_mark}/>
+    </button>
+    <p>"Make every card agree with what it says, in the fewest skips."</p>
   </header>
 }

@@ -2,6 +2,7 @@
 import ./booth
 import ./play
 import ./score { Score, max_stars }
+import ./sharing
 import ./stars { StarRow }
 
 pub view Victory(score: Score) {
@@ -22,6 +23,7 @@ pub view Victory(score: Score) {
         "Next ring"
       </button>
       <button on.click={play.restart()}>"Play again"</button>
+      <button on.click={sharing.copy_challenge(score)}>"Share"</button>
     </fieldset>
   </section>
 }

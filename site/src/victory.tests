@@ -1,5 +1,5 @@
 import test_tabs { css, open_tab, role, wait }
-import ./helpers { is_won, ride, shade_button, skips, values }
+import ./helpers { is_won, ride, shade_button, skips, step_through, values }
 
 with test_tabs
 
@@ -35,4 +35,15 @@ test "playing again starts the same ring afresh" {
   expect not is_won(tab) and skips(tab) == "0" and values(tab) == "TTF"
   ride(tab, "o")
   expect values(tab) == "FTF"
+}
+
+test "sharing copies the score, and a link to the same ring" {
+  tab = open_tab("/")
+  step_through(tab, "o-ooooo-o")
+  wait(1s)
+  tab.click("Share")
+  expect tab.is_visible("Copied your score and a link to this ring.")
+  lines = (tab.copied() else "").lines()
+  expect lines[0] == "The Liars’ Carousel, A Small Quarrel: settled in 2 skips (par 1) ★★"
+  expect lines[1].starts_with("http") and lines[1].ends_with("/?ring=tour-1")
 }

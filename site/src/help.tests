@@ -1,0 +1,13 @@
+import test_tabs { css, open_tab, role, wait }
+import ./helpers { next_card, wait_for_visits }
+
+test "the help lists the keys, and the lamp waits until it's closed" with test_tabs {
+  tab = open_tab("/")
+  tab.click(role(:button, "How to play"))
+  expect tab.is_visible("Undo the last skip")
+  wait(5s)
+  expect next_card(tab) == "Red"
+  tab.click("Close")
+  wait_for_visits(tab, 1)
+  expect tab.count(css("dialog")) == 0 and next_card(tab) == "Blue"
+}

@@ -24,9 +24,17 @@
   --muted: #2a2249;
   --accent: #322a56;
   --primary-text: var(--lamplight);
+  --secondary: #2a2249;
+  --secondary-foreground: var(--paper);
+  --destructive: var(--quarrel);
   --border: var(--edge);
   --muted-foreground: var(--haze);
 }
+
+/* The panel grows with the carousel on a large screen. */
+html { font-size: max(100%, min(2.1vh, 1.25vw)) }
+
+h2, h3 { font-family: var(--font-heading) }
 
 /* Each card's color, as it's drawn on the night and as it's printed on paper. */
 .color-red    { --bright: #ff7676; --deep: #b81f2d }

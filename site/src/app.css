@@ -1,8 +1,8 @@
 main {
   display: grid;
-  grid-template: "stage top" auto "stage side" 1fr / minmax(0, calc(100dvh - 2rem)) 25rem;
+  grid-template: "stage top" auto "stage side" 1fr / minmax(0, calc(100dvh - 2rem)) clamp(21rem, 40vw, 25rem);
   justify-content: center;
-  gap: 0.75rem 2.5rem;
+  gap: clamp(0.5rem, 6vh - 1.8rem, 1.5rem) clamp(1rem, 3vw, 2.5rem);
   min-height: 100dvh;
   padding: 1rem 1.5rem;
   overflow-x: clip;
@@ -13,14 +13,16 @@ main {
 .side { grid-area: side; display: flex; flex-direction: column; gap: 0.75rem; min-width: 0 }
 .marquee { display: flex; align-items: center; justify-content: space-between; gap: 1rem }
 hgroup p { margin: 0; color: var(--haze); font-size: 0.75rem; letter-spacing: 0.08em; text-transform: uppercase }
-h2 { margin: 0; font-size: 1.4rem }
+h2 { margin: 0; font-size: 1.5rem; line-height: 1.15 }
 
-@media (max-width: 52rem) and (orientation: portrait) {
+@media (orientation: portrait), (width < 38rem) {
   main {
-    grid-template: "top" auto "stage" auto "side" 1fr / minmax(0, 40rem);
+    grid-template: "top" auto "stage" auto "side" 1fr / minmax(0, max(22rem, 100dvh - 14rem));
     gap: 0.5rem;
     padding: 0.5rem 0.75rem 2rem;
   }
 
+  /* This keeps the shade button on a short screen, just under the carousel. */
+  .side > :global(.shade), .side > :global(.victory) { order: -1 }
   .stage { position: static; margin-inline: -0.6rem }
 }

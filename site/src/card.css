@@ -8,6 +8,8 @@
   perspective: 90cqw;
 }
 
+.roomy { scale: 1.1 }
+
 .placard {
   display: grid;
   grid-template: 7.2cqw 1fr / 1fr 7.6cqw;
@@ -79,5 +81,5 @@
   .heading .name { font-size: 3.4cqw }
   .value { font-size: 2.4cqw; letter-spacing: 0.06em }
   .standing, .guess { font-size: 2.3cqw; padding-block: 0.15em }
-  .placard { padding-inline: 0.4cqw }
+  .placard { padding-inline: 0.7cqw }
 }

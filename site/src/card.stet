@@ -22,6 +22,7 @@ pub view Card(seat: Seat, edit pencil: Pencil, edit examined: Seat?) {
     id={@color.name}
     class="seat color-{@color.name}"
     class.next={play.current.position.lamp == seat and not play.is_won}
+    class.roomy={floor_plan.is_roomy(play.ring.size())}
     style.left="{50.0 + @middle.x / 10.0}%"
     style.top="{50.0 + @middle.y / 10.0}%"
     on.pointerenter={@examined = seat}
@@ -66,6 +67,6 @@ view Standing(agrees: Bool) {
 view Guess(value: Bool, clashes: Bool) {
   <span class="guess" class.clashes={clashes}>
     <Icon name={icons.pencil}/>
-    if clashes { "can’t end {value_name(value)}" } else { "ends {value_name(value)}?" }
+    if clashes { "{value_name(value)} won’t fit" } else { "ends {value_name(value)}?" }
   </span>
 }

@@ -38,7 +38,8 @@ view Control(command: Command, icon: icons.Drawing, label: Str) {
   <button
     data-tip={command.label}
     data-tip-keys={command.key.upper_ascii()}
-    disabled={not commands.is_available(command)}
+    // A button that was really disabled could lose the focus, and the release of Space with it.
+    aria-disabled={not commands.is_available(command)}
     on.click={commands.run(command)}
   >
     <Icon name={icon}/>

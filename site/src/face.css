@@ -6,12 +6,6 @@ svg { overflow: visible; stroke-linejoin: round; stroke-linecap: round }
 .cheek { fill: white; opacity: 0.4 }
 .line { fill: none; stroke: var(--ink); stroke-width: 3.5 }
 .eyes { stroke: var(--ink); stroke-width: 7 }
+.nose { fill: var(--bright); transform-origin: 52px 60px; animation: grow 600ms cubic-bezier(0.5, 0, 0.5, 1.5) }
 
-.nose {
-  fill: var(--bright);
-  transform: scaleX(0.22);
-  transform-origin: 52px 60px;
-  transition: transform 450ms 150ms cubic-bezier(0.3, 1.7, 0.5, 1);
-}
-
-.lying .nose { transform: none }
+@keyframes grow { from { transform: scaleX(0.15) } }

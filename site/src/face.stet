@@ -21,10 +21,10 @@ pub view Face(color: Color, is_lying: Bool) {
     if is_lying {
       <path class="line" d="M 33 44 l 13 4 M 70 44 l -12 4 M 41 75 q 12 4 21 -4"/>
       <path class="eyes" d="M 39 54 h 0 M 61 54 h 0"/>
+      <path class="nose" d="M 52 55 L 118 52 Q 122 54 118 56 L 52 68"/>
     } else {
-      <path class="line" d="M 39 71 q 12 12 24 0"/>
+      <path class="line" d="M 39 71 q 12 12 24 0 M 53 57 q 9 6 0 8"/>
       <path class="eyes" d="M 42 50 v 2 M 63 50 v 2"/>
     }
-    <path class="nose" d="M 52 55 L 118 52 Q 122 54 118 56 L 52 68"/>
   </svg>
 }

@@ -2,7 +2,6 @@
 import math { tau }
 import ./statement { RingSize, Seat }
 
-pub const card_radius = 368.0
 pub const lamp_radius = 138.0
 
 pub data Point { x: F64, y: F64 }
@@ -20,8 +19,12 @@ pub fn polar(radius: F64, degrees: F64) -> Point {
 // The angle that this many seats take up.
 pub fn degrees(seats: F64, size: RingSize) -> F64 { seats * 360.0 / F64(size) }
 
-pub fn seat_point(seat: Seat, size: RingSize, radius: F64 = card_radius) -> Point {
-  polar(radius, degrees(F64(seat), size))
+// A small ring has room for larger cards, which have to sit further in.
+pub fn is_roomy(size: RingSize) -> Bool { size <= 6 }
+
+// The middle of a card.
+pub fn seat_point(seat: Seat, size: RingSize) -> Point {
+  polar(if is_roomy(size) { 350.0 } else { 368.0 }, degrees(F64(seat), size))
 }
 
 // A path for a slice of the floor that points straight up.

@@ -3,6 +3,7 @@
 .sides p { margin: 0; font: 1.1rem / 1.15 var(--font-heading) }
 .side-up { background: var(--paper); color: var(--ink) }
 .side-down { background: var(--night); box-shadow: inset 0 0 0 1px var(--edge) }
+.side-down .portrait { margin-right: 0.5rem }
 .portrait { flex: 0 0 clamp(2.4rem, 10vw, 3.6rem) }
 ol { display: grid; gap: 0.6rem; padding-left: 1.3rem }
 li { margin: 0 }

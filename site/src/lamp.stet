@@ -2,6 +2,9 @@
 import ./floor_plan { degrees }
 import ./play
 import ./shade
+import ./wording { color_of }
+
+const cone = "M -20 -140 L -100 -430 Q 0 -454 100 -430 L 20 -140 Z"
 
 pub view Lamp() {
   // This keeps counting up past a whole turn, so that the lamp never swings backward to get home.
@@ -18,13 +21,20 @@ pub view Lamp() {
       <stop offset="1" stop-color="#ffc45c" stop-opacity="0"/>
     </radialGradient>
   </defs>
+
+  // A visit happens as the lamp passes over one of these.
+  for seat in play.ring.seats() {
+    stud = floor_plan.polar(floor_plan.lamp_radius, degrees(F64(seat), play.ring.size()))
+    <circle class="stud color-{color_of(seat).name}" cx={stud.x} cy={stud.y} r="9"/>
+  }
   <g
     class="lamp"
     class.paused={play.is_paused}
     class.shaded={shade.is_down}
     style.rotate="{degrees(@seats_traveled, play.ring.size())}deg"
   >
-    <path class="light" d="M -20 -140 L -112 -436 Q 0 -466 112 -436 L 20 -140 Z" fill="url(#beam)"/>
+    <path class="shadow" d={cone}/>
+    <path class="light" d={cone} fill="url(#beam)"/>
     <path class="arm" d="M 0 -80 V -112"/>
     <g transform="translate(0 {-floor_plan.lamp_radius})"><Lantern/></g>
   </g>

@@ -16,11 +16,11 @@ test "a guess that the other guesses rule out says so" {
   tab = open_tab("/")
   tab.click(css("#blue button"))
   tab.click(css("#red button"))
-  expect tab.texts(css(".guess")) == ["can’t end true", "ends true?"]
+  expect tab.texts(css(".guess")) == ["true won’t fit", "ends true?"]
 
   // With Red lying, Blue's neighbors can't both be right, whatever Gold is.
   tab.click(css("#red button"))
-  expect tab.texts(css(".guess")) == ["ends false?", "can’t end true"]
+  expect tab.texts(css(".guess")) == ["ends false?", "true won’t fit"]
 }
 
 test "guesses outlast a restart, but stay with their ring" {
@@ -36,7 +36,7 @@ test "pointing at a card draws a thread to each card that it speaks of" {
   tab = open_tab("/?ring=tour-2")
   tab.hover(css("#gold button"))
   expect tab.count(css(".thread")) == 1
-  expect tab.attribute(css(".thread.color-red"), "d") == "M 0.0 368.0 Q 0.0 0.0 0.0 -368.0"
+  expect tab.attribute(css(".thread.color-red"), "d") == "M 0.0 350.0 Q 0.0 0.0 0.0 -350.0"
   tab.hover(css("#red button"))
   expect tab.count(css(".thread")) == 2
     and tab.count(css(".thread.color-blue, .thread.color-green")) == 2

@@ -1,4 +1,4 @@
-h3 { display: flex; align-items: baseline; justify-content: space-between; margin: 0.4rem 0 0; font-size: 1.1rem }
+h3 { display: flex; align-items: baseline; justify-content: space-between; margin: 1rem 0 0.4rem; font-size: 1.1rem }
 small { color: var(--haze); font: 400 0.75rem var(--font-sans) }
 .tickets { display: grid; grid-template-columns: repeat(auto-fit, minmax(8.6rem, 1fr)); gap: 0.5rem }
 

@@ -21,7 +21,7 @@ pub view Picker() {
     </h3>
     <div class="tickets">
       for number in tour.numbers() {
-        <Stub ticket={:tour(number)} note="{number} · {tour.stop(number).statements.size} cards"/>
+        <Stub ticket={:tour(number)} note="Ring {number}"/>
       }
     </div>
     <h3>"Deal a new one"</h3>
@@ -42,7 +42,7 @@ pub view Picker() {
     </div>
     if @today is some(day) {
       <h3>"The same for everyone"</h3>
-      <div class="tickets daily"><Stub ticket={:daily(day)} note={locale.date(day)}/></div>
+      <div class="tickets"><Stub ticket={:daily(day)} note={locale.date(day)}/></div>
     }
   </Panel>
 }

@@ -13,7 +13,7 @@ pub view Scenery(is_festive: Bool) {
   </defs>
   for i in 0..stripe_count {
     <g class.odd={i % 2 == 1} transform="rotate({F64(i) * stripe_degrees})">
-      <circle class="scallop" cy="-436" r="57"/>
+      <path class="scallop" d="M -58 -446 A 60 60 0 0 1 58 -446 Z"/>
       <path class="stripe" d={wedge(452.0, stripe_degrees)}/>
     </g>
   }

@@ -21,7 +21,7 @@ pub fn Stop.puzzle(self) -> Puzzle {
 const stops: List<Stop> = [
   Stop {
     title: "A Small Quarrel",
-    tip: "One card keeps spoiling it. Shade the lamp as it passes, and the others will fall in line.",
+    tip: "This one ends with only Red true. Shade the lamp when a card is about to flip away from that.",
     statements: [:lying(1), :both_neighbors_right, :lying(0)],
     true_seats: [0, 1],
   },
@@ -44,7 +44,7 @@ const stops: List<Stop> = [
     true_seats: [0, 2],
   },
   Stop {
-    title: "The Long Way Round",
+    title: "The Long Way",
     tip: "This argument takes four laps to repeat itself, and just one moment in them leads to par.",
     statements: [
       :right(3), :one_neighbor_lying, :lying(1), :one_neighbor_lying, :both_neighbors_right,

@@ -29,7 +29,7 @@ test "each ring starts on its circle, so watching is free" {
   expect circle(puzzle).position == puzzle.start
 }
 
-test "The Long Way Round is as its tip says" {
+test "The Long Way is as its tip says" {
   puzzle = stop(5).puzzle()
   game = circle(puzzle)
   expect game.circle_laps() == 4

@@ -13,6 +13,6 @@
 @keyframes arrive { from { opacity: 0; scale: 0.9 } }
 
 .award { font-size: 2.1rem; line-height: 1 }
-h2 { margin: 0; font-size: 1.6rem }
+h2 { margin: 0; font-size: 1.75rem }
 p { margin: 0 0 0.5rem; color: var(--haze) }
 .row { justify-content: center; margin: 0; padding: 0; border: 0; --gap: 0.5rem }

@@ -30,7 +30,8 @@ pub view Lamp() {
   <g
     class="lamp"
     class.paused={play.is_paused}
-    class.shaded={shade.is_down}
+    // The hood stays on until the lamp is clear of a skipped card, so that card never looks lit.
+    class.shaded={shade.is_down or play.is_over_skipped_card}
     style.rotate="{degrees(@seats_traveled, play.ring.size())}deg"
   >
     <path class="shadow" d={cone}/>

@@ -32,6 +32,7 @@ var was_hinted = false
 pub live ring = @current.ring()
 pub live truths = @current.truths()
 pub live is_won = @current.is_won()
+pub live is_over_skipped_card = @progress < head_start and @current.turns.last()?.beam == :shaded
 pub live skips = @current.skips()
 pub live par = @current.puzzle.par()
 

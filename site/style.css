@@ -27,6 +27,8 @@
   --secondary: #2a2249;
   --secondary-foreground: var(--paper);
   --destructive: var(--quarrel);
+  --success: #7fe0ad;
+  --warning: var(--lamplight);
   --border: var(--edge);
   --muted-foreground: var(--haze);
 }

@@ -16,19 +16,20 @@
   --brass: #d9a648;
   --lamplight: #ffd980;
   --quarrel: #ff7d6b;
+}
 
+body { background: var(--night) }
+
+/* These recolor Stet's buttons and dialogs. */
+main.dark {
   --background: var(--night);
   --foreground: var(--paper);
   --card: var(--dusk);
   --popover: var(--dusk);
   --muted: #2a2249;
   --accent: #322a56;
-  --primary-text: var(--lamplight);
   --secondary: #2a2249;
   --secondary-foreground: var(--paper);
-  --destructive: var(--quarrel);
-  --success: #7fe0ad;
-  --warning: var(--lamplight);
   --border: var(--edge);
   --muted-foreground: var(--haze);
 }

@@ -27,6 +27,7 @@ pub fn Puzzle.par(self) -> Size { @chart.at(@start).skips }
 pub fn Puzzle.solution(self, from: Position) -> List<Beam> {
   require @ring.contains(from)
   claim terminates
+  claim never panics
   claim @ring.is_settled(played(@ring, from, result).truths)
   claim skips_in(result) == @chart.at(from).skips
 

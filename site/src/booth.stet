@@ -33,8 +33,12 @@ task follow_address {
 }
 
 pub fn go_to(chosen: Ticket) {
-  if chosen != play.ticket { router.push("?ring={chosen.code()}") }
-  play.open(chosen)
+  if chosen != play.ticket {
+    router.push("?ring={chosen.code()}")
+    play.open(chosen)
+  } else if play.is_won {
+    play.restart()
+  }
 }
 
 pub fn deal(level: Level) { go_to(:dealt(level, Random.below(seed_count))) }

@@ -29,7 +29,7 @@ test "a win leads on to the next ring, and Back returns" {
   wait(1s)
   tab.press("enter")
   expect title(tab) == "Bad Neighbors" and tab.address() == "/?ring=tour-2"
-  expect not is_won(tab) and skips(tab) == "0" and values(tab) == "TTFF"
+  expect not is_won(tab) and skips(tab) == "0" and values(tab) == "FFTF"
   tab.back()
   expect title(tab) == "A Small Quarrel" and values(tab) == "TTF"
 }

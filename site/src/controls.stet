@@ -36,6 +36,7 @@ pub view Controls() {
 
 view Control(command: Command, icon: icons.Drawing, label: Str) {
   <button
+    class.primary={command == :toggle_pause and play.is_paused}
     data-tip={command.label}
     data-tip-keys={command.key.upper_ascii()}
     // A button that was really disabled could lose the focus, and the release of Space with it.

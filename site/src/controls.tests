@@ -10,6 +10,7 @@ test "a paused lamp stays put, even in the shade, until it's run again" {
   tab.click("Pause")
   tab.key_down("space")
   wait(10s)
+  expect tab.is_visible("Paused, so press Run")
   tab.key_up("space")
   expect values(tab) == "TTF" and skips(tab) == "0"
 

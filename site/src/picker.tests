@@ -47,3 +47,13 @@ test "two people get the same ring of the day" {
   expect mine.address() == "/?ring=day-{time.date(Clock.now())}"
   expect mine.texts(css(".statement")) == theirs.texts(css(".statement"))
 }
+
+test "picking the ring that's already open keeps a game in progress, and restarts a won one" {
+  tab = open_tab("/")
+  step_through(tab, "-")
+  pick(tab, "A Small Quarrel")
+  expect skips(tab) == "1"
+  step_through(tab, "o")
+  pick(tab, "A Small Quarrel")
+  expect skips(tab) == "0"
+}

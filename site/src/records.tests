@@ -24,7 +24,7 @@ test "a return visit opens the first ring that hasn't been won" {
 test "wins in two tabs are both kept, and their stars add up" {
   (first, second) = (open_tab("/?ring=tour-1"), open_tab("/?ring=tour-2"))
   step_through(first, "----o")
-  step_through(second, "-o")
+  step_through(second, "o-o")
   first.click("Rings")
   expect text_of(first, "#tour-stars") == "4 of 36 stars"
   expect first.count(css(".stub:nth-child(1) .earned")) == 1

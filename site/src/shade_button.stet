@@ -1,5 +1,12 @@
 import icons { Icon }
+import ./play
 import ./shade
+
+table caption(is_down: Bool, is_paused: Bool) -> Str {
+  false | _     => "Hold to shade the lamp"
+  true  | false => "The lamp is shaded"
+  true  | true  => "Paused, so press Run"
+}
 
 pub view ShadeButton() {
   <button
@@ -17,9 +24,7 @@ pub view ShadeButton() {
     on.blur={shade.release(:enter_key)}
   >
     <Icon name={if shade.is_down { icons.lightbulb_off } else { icons.lightbulb }}/>
-    <span>
-      if shade.is_down { "The lamp is shaded" } else { "Hold to shade the lamp" }
-    </span>
+    <span>{caption(shade.is_down, play.is_paused)}</span>
     <kbd>"Space"</kbd>
   </button>
 }

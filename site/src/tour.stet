@@ -29,7 +29,7 @@ const stops: List<Stop> = [
     title: "Bad Neighbors",
     tip: "Watching is free. Let the lamp go round until you see your moment.",
     statements: [:both_neighbors_lying, :both_neighbors_right, :lying(0), :both_neighbors_lying],
-    true_seats: [0, 1],
+    true_seats: [2],
   },
   Stop {
     title: "Odd One Out",

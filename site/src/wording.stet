@@ -56,12 +56,3 @@ fn spelled(count: Int) -> Text {
     else => "{count}"
   }
 }
-
-pub fn plain_text(pieces: [Piece]) -> Text {
-  pieces
-    .map(piece => match piece {
-      :words(words) => words
-      :name(seat) => name_of(seat)
-    })
-    .join("")
-}

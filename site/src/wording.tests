@@ -1,4 +1,11 @@
-fn said(statement: Statement) -> Text { plain_text(sentence(statement)) }
+fn said(statement: Statement) -> Text {
+  sentence(statement)
+    .map(piece => match piece {
+      :words(words) => words
+      :name(seat) => name_of(seat)
+    })
+    .join("")
+}
 
 expect said(:right(0)) == "Red is right."
 expect said(:lying(1)) == "Blue is lying."

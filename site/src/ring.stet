@@ -1,5 +1,5 @@
 // A ring of cards, and what the lamp does to it.
-import ./statement { RingSize, Seat, Statement, Truths, max_cards, seat_after }
+import ./statement { RingSize, Seat, Statement, Truths, is_so, max_cards, seat_after }
 
 // How the lamp is when it reaches a card.
 pub type Beam = lit | shaded
@@ -28,6 +28,8 @@ pub fn Ring.contains(self, position: Position) -> Bool {
 
 // The truth value of a card's statement, whatever the card itself shows.
 pub fn Ring.verdict(self, seat: Seat, truths: Truths) -> Bool {
+  claim result == is_so(@statements[seat], seat, @statements.size, truths)
+
   @statements[seat].holds(seat, @size(), truths)
 }
 
@@ -36,10 +38,14 @@ pub fn Ring.agrees(self, seat: Seat, truths: Truths) -> Bool {
 }
 
 pub fn Ring.agreeing_count(self, truths: Truths) -> Int {
+  // The tally at the hub is full exactly when the ring is settled.
+  claim (result == @size()) == @is_settled(truths)
+
   @seats().count(seat => @agrees(seat, truths))
 }
 
 pub fn Ring.is_settled(self, truths: Truths) -> Bool {
+  claim never panics
   claim result == every seat in 0..@size() { truths.at(seat) == @verdict(seat, truths) }
 
   for seat in 0..@size() {

@@ -10,6 +10,8 @@ pub type RingSize = Int where 3 <= it <= max_cards
 pub data Truths { bits: u8 = 0 }
 
 pub fn Truths.of(true_seats: [Seat]) -> Truths {
+  claim every seat: Seat { result.at(seat) == true_seats.has(seat) }
+
   var truths = Truths {}
   for seat in true_seats { truths = truths.turned(seat, true) }
 
@@ -39,15 +41,52 @@ pub type Statement =
   | others_right(count: Int)
 
 pub fn seat_before(seat: Seat, size: RingSize) -> Seat {
+  claim if seat < size { result == (seat + size - 1) % size }
+
   if seat == 0 { size - 1 } else { seat - 1 }
 }
 
 pub fn seat_after(seat: Seat, size: RingSize) -> Seat {
+  claim if seat < size { result == (seat + 1) % size }
+
   if seat + 1 >= size { 0 } else { seat + 1 }
+}
+
+// What each statement means, written as a reader of the card would count it. It's kept apart from
+// `Statement.holds`, so that one slip can't change both.
+pub spec fn is_so(statement: Statement, speaker: Seat, size: RingSize, truths: Truths) -> Bool {
+  neighbors = [(speaker + size - 1) % size, (speaker + 1) % size]
+  neighbors_lying = neighbors.count(seat => not truths.at(seat))
+  others_right = count_others(speaker, size, truths, true)
+  others_lying = count_others(speaker, size, truths, false)
+  match statement {
+    :right(seat) => truths.at(seat)
+    :lying(seat) => not truths.at(seat)
+    :both_neighbors_right => neighbors_lying == 0
+    :both_neighbors_lying => neighbors_lying == 2
+    :one_neighbor_lying => neighbors_lying == 1
+    :alike(first, second) => [first, second].count(seat => truths.at(seat)) != 1
+    :either_lying(first, second) => [first, second].any(seat => not truths.at(seat))
+    :if_then(first, second) => if truths.at(first) { truths.at(second) } else { true }
+    :most_others_lying => others_lying > others_right
+    :others_right(count) => others_right == count
+  }
+}
+
+// How many of the first `size` cards show this value, leaving out the speaker.
+pub spec fn count_others(speaker: Seat, size: Int, truths: Truths, value: Bool) -> Int {
+  require 0 <= size <= max_cards
+
+  if size == 0 { return 0 }
+  last = size - 1
+  count_others(speaker, last, truths, value) + Int(last != speaker and truths.at(last) == value)
 }
 
 // Whether this is so, when the card at `speaker` says it.
 pub fn Statement.holds(self, speaker: Seat, size: RingSize, truths: Truths) -> Bool {
+  claim never panics
+  claim if speaker < size { result == is_so(self, speaker, size, truths) }
+
   before = truths.at(seat_before(speaker, size))
   after = truths.at(seat_after(speaker, size))
   match self {
@@ -65,8 +104,16 @@ pub fn Statement.holds(self, speaker: Seat, size: RingSize, truths: Truths) -> B
 }
 
 fn count_others_right(speaker: Seat, size: RingSize, truths: Truths) -> Int {
+  claim result == count_others(speaker, size, truths, true)
+  claim if speaker < size {
+    size - 1 - result == count_others(speaker, size, truths, false)
+  }
+
   var count = 0
   for seat in 0..size {
+    invariant count == count_others(speaker, seat, truths, true)
+    invariant count + count_others(speaker, seat, truths, false) == seat - Int(speaker < seat)
+
     if seat != speaker and truths.at(seat) { count += 1 }
   }
 
@@ -86,6 +133,25 @@ pub fn Statement.subjects(self, speaker: Seat, size: RingSize) -> List<Seat> {
       seat_after(speaker, size),
     ]
     :most_others_lying | :others_right(_) => seats(size).filter(seat => seat != speaker)
+  }
+}
+
+// A card's truth value depends on the cards that it speaks of, and on no others.
+pub proof fn only_subjects_matter(
+  statement: Statement,
+  speaker: Seat,
+  size: RingSize,
+  one: Truths,
+  other: Truths,
+) {
+  require every seat in statement.subjects(speaker, size) { one.at(seat) == other.at(seat) }
+  claim statement.holds(speaker, size, one) == statement.holds(speaker, size, other)
+
+  if statement is :most_others_lying | :others_right(_) {
+    prove every seat in 0..size { seat == speaker or one.at(seat) == other.at(seat) }
+    prove every n in 0..=size {
+      count_others(speaker, n, one, true) == count_others(speaker, n, other, true)
+    }
   }
 }
 

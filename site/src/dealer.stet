@@ -18,7 +18,7 @@ const max_circle_laps = 4
 const rewrites_per_draft = 120
 
 pub fn deal(level: Level, seed: Int) -> Puzzle {
-  claim result.par() == level.par
+  claim result.par() == level.par and result.ring.size() == level.size
 
   var rng = random.stream(seed, Int(level))
   loop {
@@ -32,6 +32,8 @@ pub fn deal(level: Level, seed: Int) -> Puzzle {
 data Draft { ring: Ring, start: Position = Position { truths: statement.Truths {} }, par: Int = 0 }
 
 fn first_draft(size: RingSize, edit rng: Rng) -> Draft {
+  claim result.ring.size() == size
+
   var statements = List<Statement>()
   for seat in seats(size) {
     statements.push(new_statement(seat, size, statements, edit rng))
@@ -42,6 +44,8 @@ fn first_draft(size: RingSize, edit rng: Rng) -> Draft {
 
 // A hard ring is about one in a thousand, so this climbs toward one by rewriting a card at a time.
 fn improve(take first: Draft, par: Int, edit rng: Rng) -> Draft {
+  claim result.ring.size() == old first.ring.size()
+
   var best = first
   size = best.ring.size()
   for _ in 0..rewrites_per_draft {
@@ -58,6 +62,8 @@ fn improve(take first: Draft, par: Int, edit rng: Rng) -> Draft {
 
 // Finds the start that comes nearest to this par without going over.
 fn rate(take ring: Ring, par: Int) -> Draft {
+  claim result.ring == old ring
+
   if ring.settled_patterns().size != 1 { return Draft { ring } }
   starts = ring.patterns().map(truths => Position { truths }).filter(it => is_on_circle(ring, it))
   if starts.is_empty() { return Draft { ring } }

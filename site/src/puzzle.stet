@@ -2,22 +2,75 @@
 // holds for every ring that the page shows.
 import ./chart { Chart }
 import ./ring { Beam, Position, Ring }
+import ./statement { Truths }
 
-pub type Puzzle { pub readonly ring: Ring, pub readonly start: Position, pub readonly chart: Chart }
+pub type Puzzle {
+  pub readonly ring: Ring,
+  pub readonly start: Position,
+  pub readonly chart: Chart,
+  pub readonly ending: Truths,
+  // The positions that the lamp goes through if it's left alone.
+  circle: List<Position>,
+}
   claim @ring.contains(@start)
   claim @chart.is_right(@ring)
   claim @chart.at(@start).skips >= 1
+  // No card speaks of itself, or of a seat that the ring doesn't have.
+  claim every seat in 0..@ring.size() {
+    every subject in @ring.subjects(seat) { subject != seat and subject < @ring.size() }
+  }
+  // Just one pattern satisfies every card.
+  claim @ending.bits < @ring.pattern_count()
+  claim every truths: Truths {
+    if truths.bits < @ring.pattern_count() { @ring.is_settled(truths) == (truths == @ending) }
+  }
+  // Light alone never leaves the circle, and par is within reach all the way round it.
+  claim @circle.has(@start)
+  claim every position in @circle {
+    @ring.contains(position)
+      and @circle.has(@ring.visit(position, :lit))
+      and @chart.at(position).skips == @chart.at(@start).skips
+  }
 
-// Gives none if the ring has a dead end, or would settle with no help.
+// Gives none unless the ring keeps all of a Puzzle's promises.
 pub fn Puzzle.of(ring: Ring, start: Position) -> Puzzle? {
   claim if result is some(puzzle) { puzzle.ring == ring and puzzle.start == start }
 
+  if not ring.contains(start) or not ring.is_well_formed() { return none }
+  [ending] = ring.settled_patterns() else return none
+  circle = try circle_from(ring, start)
   found = try chart.survey(ring)
-  if not ring.contains(start) or found.at(start).skips == 0 or not found.is_right(ring) {
+  par = found.at(start).skips
+  if par == 0 or not found.is_right(ring) or circle.any(it => found.at(it).skips != par) {
     return none
   }
 
-  Puzzle { ring, start, chart: found }
+  Puzzle { ring, start, chart: found, ending, circle }
+}
+
+// Follows the light until it's back at the start. Gives none if it never will be.
+fn circle_from(ring: Ring, start: Position) -> List<Position>? {
+  require ring.contains(start)
+  claim if result is some(circle) {
+    circle.has(start) and every position in circle {
+      ring.contains(position) and circle.has(ring.visit(position, :lit))
+    }
+  }
+
+  var circle = List<Position>(), next = start
+  for _ in 0..ring.pattern_count() * ring.size() {
+    invariant ring.contains(next) and (next == start or circle.has(start))
+    invariant every position in circle {
+      ring.contains(position)
+        and (ring.visit(position, :lit) == next or circle.has(ring.visit(position, :lit)))
+    }
+
+    circle.push(next)
+    next = ring.visit(next, :lit)
+    if next == start { return circle }
+  }
+
+  none
 }
 
 // The fewest skips that can win.
@@ -64,4 +117,15 @@ pub proof fn nothing_beats_par(puzzle: Puzzle, beams: [Beam]) {
   claim if every beam in beams { beam == :lit } { not puzzle.ring.is_settled(end.truths) }
 
   if beams.size > 0 { nothing_beats_par(puzzle, beams[..beams.size - 1]) }
+}
+
+// However long the lamp is watched before the first skip, par can still be reached.
+pub proof fn watching_is_free(puzzle: Puzzle, beams: [Beam]) {
+  require every beam in beams { beam == :lit }
+
+  spec end = played(puzzle.ring, puzzle.start, beams)
+  claim puzzle.circle.has(end)
+  claim puzzle.chart.at(end).skips == puzzle.par()
+
+  if beams.size > 0 { watching_is_free(puzzle, beams[..beams.size - 1]) }
 }

@@ -15,11 +15,23 @@ pub fn Ring.seats(self) -> List<Seat> { statement.seats(@size()) }
 
 pub fn Ring.subjects(self, seat: Seat) -> List<Seat> { @statements[seat].subjects(seat, @size()) }
 
+// Whether every card speaks only of other cards, and only of ones that this ring has.
+pub fn Ring.is_well_formed(self) -> Bool {
+  @seats().all(seat => @subjects(seat).all(subject => subject != seat and subject < @size()))
+}
+
 // The number of ways that the cards can be turned.
 pub fn Ring.pattern_count(self) -> Int { 1 << @size() }
 
 pub fn Ring.patterns(self) -> List<Truths> {
-  List.filled_by(@pattern_count(), bits => Truths { bits: u8(bits) })
+  claim every truths: Truths { result.has(truths) == (truths.bits < @pattern_count()) }
+
+  all = List.filled_by(@pattern_count(), bits => Truths { bits: u8(bits) })
+  prove every truths: Truths {
+    if truths.bits < all.size { all[truths.bits] == truths }
+  }
+
+  all
 }
 
 pub fn Ring.contains(self, position: Position) -> Bool {
@@ -56,6 +68,10 @@ pub fn Ring.is_settled(self, truths: Truths) -> Bool {
 }
 
 pub fn Ring.settled_patterns(self) -> List<Truths> {
+  claim every truths: Truths {
+    result.has(truths) == (truths.bits < @pattern_count() and @is_settled(truths))
+  }
+
   @patterns().filter(truths => @is_settled(truths))
 }
 

@@ -13,6 +13,11 @@ pub type Game {
 }
   // Nothing but the lamp's visits ever turns a card.
   claim @position == played(@puzzle.ring, @puzzle.start, @turns.map(turn => turn.beam))
+  // Each turn remembers the position that it was really made from, and none was made after a win.
+  claim every i, turn in @turns {
+    turn.from == played(@puzzle.ring, @puzzle.start, @turns[..i].map(earlier => earlier.beam))
+      and not @puzzle.ring.is_settled(turn.from.truths)
+  }
 
 pub fn Game.new(take puzzle: Puzzle) -> Game {
   claim result.puzzle == puzzle and result.turns.is_empty()
@@ -57,19 +62,49 @@ pub fn Game.visit(edit self, beam: Beam) {
 
 // Goes back to when only this many visits had been made.
 pub fn Game.rewind(edit self, turn_count: Size) {
-  var replay = Game(@puzzle)
-  for turn in @turns[..min(turn_count, @turns.size)] { replay.visit(turn.beam) }
+  claim @puzzle == old @puzzle
+  claim @turns == (old @turns)[..min(turn_count, old @turns.size)]
 
-  self = replay
+  if turn_count >= @turns.size { return }
+  @position = @turns[turn_count].from
+  @turns.truncate(turn_count)
 }
 
 // Goes back to just before the latest skip, if there's been one.
 pub fn Game.undo_skip(edit self) {
+  claim @puzzle == old @puzzle
+  claim if old @skips() == 0 {
+    identical(self, old self)
+  } else {
+    @skips() == old @skips() - 1
+      and @turns == (old @turns)[..@turns.size]
+      and (old @turns)[@turns.size] == Turn { from: @position, beam: :shaded }
+  }
+
   @rewind(@turns.find_last_where(turn => turn.beam == :shaded) else return)
 }
 
 // The best score that's still possible.
-pub fn Game.best_finish(self) -> Int { @skips() + @puzzle.chart.at(@position).skips }
+pub fn Game.best_finish(self) -> Int {
+  // There's a way to finish with this score, and `nothing_beats_best_finish` rules out a lower one.
+  claim result == @skips() + skips_in(@puzzle.solution(@position))
+
+  // Watching is free until the first skip.
+  claim if @skips() == 0 { result == @puzzle.par() }
+
+  prove if @skips() == 0 { @puzzle.chart.at(@position).skips == @puzzle.par() } by {
+    puzzle.watching_is_free(@puzzle, @turns.map(turn => turn.beam))
+  }
+
+  @skips() + @puzzle.chart.at(@position).skips
+}
+
+pub proof fn nothing_beats_best_finish(game: Game, beams: [Beam]) {
+  require game.ring().is_settled(played(game.ring(), game.position, beams).truths)
+  claim game.skips() + skips_in(beams) >= game.best_finish()
+
+  puzzle.nothing_beats_the_chart(game.puzzle, game.position, beams)
+}
 
 // If the lamp has been here since the last skip, it's going in circles. This gives how many laps
 // each circle takes.
@@ -83,10 +118,39 @@ pub fn Game.circle_laps(self) -> Int? {
 }
 
 // The next skip of a perfect game from here, which comes after `wait` lit visits.
-pub data Advice { seat: Seat, wait: Int }
+pub data Advice { seat: Seat, wait: Size }
 
 // Gives none if the ring will settle without another skip.
 pub fn Game.advice(self) -> Advice? {
-  wait = try @puzzle.solution(@position).find(:shaded)
+  claim (result is none) == (@best_finish() == @skips())
+  claim if result is none {
+    any wait: Size { @ring().is_settled(@after_watching(wait).truths) }
+  }
+
+  // The lamp reaches that card after that wait, and skipping it keeps the best finish in reach.
+  claim if result is some(advice) {
+    then = @after_watching(advice.wait)
+    then.lamp == advice.seat
+      and 1 + @puzzle.chart.at(@ring().visit(then, :shaded)).skips == @best_finish() - @skips()
+  }
+
+  route = @puzzle.solution(@position)
+  prove if not route.has(:shaded) {
+    route == List.filled(route.size, Beam.lit)
+      and @ring().is_settled(@after_watching(route.size).truths)
+  }
+
+  wait = try route.find(:shaded)
+  prove route[..wait] == List.filled(wait, Beam.lit)
+  prove skips_in(route[..wait]) == 0
+  prove skips_in(route[..wait + 1]) == 1
+  prove puzzle.wastes_nothing(@puzzle, @position, route[..wait + 1])
+  prove played(@ring(), @position, route[..wait + 1])
+    == @ring().visit(@after_watching(wait), :shaded)
   Advice { seat: (@position.lamp + wait) % @ring().size(), wait }
+}
+
+// Where this many lit visits lead.
+pub spec fn Game.after_watching(self, wait: Size) -> Position {
+  played(@ring(), @position, List.filled(wait, Beam.lit))
 }

@@ -84,10 +84,14 @@ pub fn Puzzle.solution(self, from: Position) -> List<Beam> {
   claim @ring.is_settled(played(@ring, from, result).truths)
   claim skips_in(result) == @chart.at(from).skips
 
+  // No skip along the way is wasted.
+  claim every n in 0..=result.size { wastes_nothing(self, from, result[..n]) }
+
   var position = from, beams = List<Beam>()
   while not @ring.is_settled(position.truths) {
     invariant position == played(@ring, from, beams)
     invariant skips_in(beams) + @chart.at(position).skips == @chart.at(from).skips
+    invariant every n in 0..=beams.size { wastes_nothing(self, from, beams[..n]) }
     decreases @chart.at(position).visits
 
     beam = @chart.best_beam(@ring, position)
@@ -104,9 +108,31 @@ pub fn skips_in(beams: [Beam]) -> Int { beams.count(beam => beam == :shaded) }
 pub spec fn played(ring: Ring, from: Position, beams: [Beam]) -> Position {
   require ring.contains(from)
   claim ring.contains(result)
+  claim result.lamp == (from.lamp + beams.size) % ring.size()
 
   last = beams.last() else return from
   ring.visit(played(ring, from, beams[..beams.size - 1]), last)
+}
+
+// Whether each of these skips brought a win one skip nearer.
+pub spec fn wastes_nothing(puzzle: Puzzle, from: Position, beams: [Beam]) -> Bool {
+  require puzzle.ring.contains(from)
+
+  end = played(puzzle.ring, from, beams)
+  skips_in(beams) + puzzle.chart.at(end).skips == puzzle.chart.at(from).skips
+}
+
+// From any position, the chart's number of skips is the fewest that can win.
+pub proof fn nothing_beats_the_chart(puzzle: Puzzle, from: Position, beams: [Beam]) {
+  require puzzle.ring.contains(from)
+
+  spec end = played(puzzle.ring, from, beams)
+  claim skips_in(beams) + puzzle.chart.at(end).skips >= puzzle.chart.at(from).skips
+  claim if puzzle.ring.is_settled(end.truths) { skips_in(beams) >= puzzle.chart.at(from).skips }
+
+  if beams.size > 0 {
+    nothing_beats_the_chart(puzzle, from, beams[..beams.size - 1])
+  }
 }
 
 // However it's played, a puzzle takes par skips at the least, and so it never settles by itself.
@@ -116,7 +142,7 @@ pub proof fn nothing_beats_par(puzzle: Puzzle, beams: [Beam]) {
   claim if puzzle.ring.is_settled(end.truths) { skips_in(beams) >= puzzle.par() }
   claim if every beam in beams { beam == :lit } { not puzzle.ring.is_settled(end.truths) }
 
-  if beams.size > 0 { nothing_beats_par(puzzle, beams[..beams.size - 1]) }
+  nothing_beats_the_chart(puzzle, puzzle.start, beams)
 }
 
 // However long the lamp is watched before the first skip, par can still be reached.

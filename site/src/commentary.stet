@@ -9,10 +9,10 @@ pub view Commentary(tip: Str) {
       <span class="label">"Next"</span>
       <span id="forecast"><Sentence pieces={narration.forecast(play.current)}/></span>
     </p>
-    if play.shows_hint {
+    if narration.hint(play.current) is some(hint) {
       <p class="line hint">
         <span class="label">"Hint"</span>
-        <span id="hint"><Sentence pieces={narration.hint(play.current)}/></span>
+        <span id="hint"><Sentence pieces={hint}/></span>
       </p>
     } else {
       <p class="line tip"><span class="label">"Tip"</span><span>{tip}</span></p>

@@ -1,5 +1,5 @@
 import test_tabs { css, open_tab, role, wait }
-import ./helpers { next_card, step_through, text_of }
+import ./helpers { next_card, pick, skips, step_through, text_of }
 
 with test_tabs
 
@@ -43,6 +43,35 @@ test "a hint costs the third star, but only for that try" {
   expect tab.is_visible(css(".award [aria-label='2 of 3 stars']"))
   expect tab.is_visible("That’s par. Do it without a hint for the third star.")
   tab.press("r")
+  step_through(tab, "-o")
+  expect tab.is_visible(css(".award [aria-label='3 of 3 stars']"))
+}
+
+test "nothing short of a restart wins back the third star, on the screen or in the record" {
+  tab = open_tab("/")
+  step_through(tab, "o-")
+  tab.click("Hint")
+  match each("Back", "Undo skip", "Light", "Skip", "Run", "Brisk", "Rings", "How to play") {
+    "Rings" => pick(tab, "A Small Quarrel")
+    "How to play" => {
+      tab.click(role(:button, "How to play"))
+      tab.click("Close")
+    }
+    control => tab.click(control)
+  }
+
+  while not tab.is_disabled("Back") { tab.click("Back") }
+
+  step_through(tab, "-o")
+  expect skips(tab) == "1" and tab.is_visible(css(".award [aria-label='2 of 3 stars']"))
+  tab.click("Rings")
+  expect text_of(tab, "#tour-stars") == "2 of 36 stars"
+}
+
+test "a hint on one ring costs nothing on the next" {
+  tab = open_tab("/?ring=tour-2")
+  tab.click("Hint")
+  pick(tab, "A Small Quarrel")
   step_through(tab, "-o")
   expect tab.is_visible(css(".award [aria-label='3 of 3 stars']"))
 }

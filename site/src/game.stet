@@ -1,15 +1,20 @@
 // One try at a puzzle.
 import ./puzzle { Puzzle, played, skips_in }
 import ./ring { Beam, Position, Ring }
+import ./score { Score, max_stars }
 import ./statement { Seat, Truths }
 
 // One visit of the lamp, and what the cards showed just before it.
 pub data Turn { from: Position, beam: Beam }
 
+// A hint follows the lamp until the next skip, but it counts against the whole try.
+pub type Hint = unasked | showing | spent
+
 pub type Game {
   pub readonly puzzle: Puzzle,
   pub readonly turns: List<Turn>,
   pub readonly position: Position,
+  pub readonly hint: Hint,
 }
   // Nothing but the lamp's visits ever turns a card.
   claim @position == played(@puzzle.ring, @puzzle.start, @turns.map(turn => turn.beam))
@@ -18,11 +23,13 @@ pub type Game {
     turn.from == played(@puzzle.ring, @puzzle.start, @turns[..i].map(earlier => earlier.beam))
       and not @puzzle.ring.is_settled(turn.from.truths)
   }
+  // Only a restart forgets a hint, and only asking counts as one.
+  claim every method except [restart, ask_for_hint] { @was_hinted() == old @was_hinted() }
 
 pub fn Game.new(take puzzle: Puzzle) -> Game {
-  claim result.puzzle == puzzle and result.turns.is_empty()
+  claim result.puzzle == puzzle and result.turns.is_empty() and not result.was_hinted()
 
-  Game { position: puzzle.start, puzzle, turns: [] }
+  Game { position: puzzle.start, puzzle, turns: [], hint: :unasked }
 }
 
 pub fn Game.ring(self) -> read Ring { @puzzle.ring }
@@ -30,6 +37,8 @@ pub fn Game.ring(self) -> read Ring { @puzzle.ring }
 pub fn Game.truths(self) -> Truths { @position.truths }
 
 pub fn Game.skips(self) -> Size { @turns.count(turn => turn.beam == :shaded) }
+
+pub fn Game.was_hinted(self) -> Bool { @hint != :unasked }
 
 pub fn Game.is_won(self) -> Bool {
   // A win takes every card agreeing with its statement at once, and nothing else.
@@ -41,6 +50,19 @@ pub fn Game.is_won(self) -> Bool {
 
   proof puzzle.nothing_beats_par(@puzzle, @turns.map(turn => turn.beam))
   @ring().is_settled(@truths())
+}
+
+// Gives none until the game is won.
+pub fn Game.score(self) -> Score? {
+  claim (result is not none) == @is_won()
+  claim if result is some(score) {
+    score.skips == @skips()
+      and (score.stars == max_stars) == (@skips() == @puzzle.par() and @hint == :unasked)
+      and (score.stars == 1) == (@skips() > @puzzle.par() + 2)
+  }
+
+  if not @is_won() { return none }
+  Score.of(@skips(), @puzzle.par(), was_hinted: @was_hinted())
 }
 
 // The lamp stops at a win, so a button that's still held can't add to the score.
@@ -58,6 +80,19 @@ pub fn Game.visit(edit self, beam: Beam) {
   next = @ring().visit(@position, beam)
   @turns.push(Turn { from: @position, beam })
   @position = next
+  if beam == :shaded and @hint == :showing { @hint = :spent }
+}
+
+pub fn Game.ask_for_hint(edit self) {
+  claim identical(self, Game { ..old self, hint: :showing })
+
+  @hint = :showing
+}
+
+pub fn Game.restart(edit self) {
+  claim @puzzle == old @puzzle and @turns.is_empty() and @hint == :unasked
+
+  self = Game(@puzzle)
 }
 
 // Goes back to when only this many visits had been made.

@@ -10,7 +10,11 @@ pub fn forecast(game: Game) -> List<Piece> {
   [:name(seat), :words("’s statement is {verdict}, so if lit it will {outcome} {verdict}.")]
 }
 
-pub fn hint(game: Game) -> List<Piece> {
+pub fn hint(game: Game) -> List<Piece>? {
+  // There's no hint to read unless it counts against the try.
+  claim (result is not none) == (game.hint == :showing)
+
+  if game.hint != :showing { return none }
   var pieces = next_move(game)
   if game.best_finish() > game.puzzle.par() {
     pieces.push(

@@ -5,7 +5,6 @@ import ./music_box
 import ./overlay
 import ./records
 import ./ring { Beam }
-import ./score { Score }
 import ./settings
 import ./shade
 import ./ticket { Ticket }
@@ -25,29 +24,19 @@ pub var progress = head_start
 
 pub var is_paused = Window.matches_media("(prefers-reduced-motion: reduce)")
 
-// A hint follows the lamp until the next skip, but it counts against the whole try.
-pub var shows_hint = false
-var was_hinted = false
-
 pub live ring = @current.ring()
 pub live truths = @current.truths()
 pub live is_won = @current.is_won()
 pub live is_over_skipped_card = @progress < head_start and @current.turns.last()?.beam == :shaded
 pub live skips = @current.skips()
 pub live par = @current.puzzle.par()
-
-pub live final_score: Score? = if @is_won {
-  Score.of(@skips, @par, was_hinted: @was_hinted)
-} else {
-  none
-}
+pub live final_score = @current.score()
 
 fn visit(beam: Beam) {
   @current.visit(beam)
   @progress = 0.0
   music_box.play(tune.notes(@current))
-  if beam == :shaded { @shows_hint = false }
-  if @final_score is some(score) { records.add(@ticket, score) }
+  if @current.score() is some(score) { records.add(@ticket, score) }
 }
 
 pub fn toggle_pause() { @is_paused = not @is_paused }
@@ -72,21 +61,18 @@ pub fn undo_skip() {
 
 pub fn ask_for_hint() {
   @is_paused = true
-  @shows_hint = true
-  @was_hinted = true
+  @current.ask_for_hint()
 }
 
 pub fn restart() {
-  @current.rewind(0)
-  @shows_hint = false
-  @was_hinted = false
+  @current.restart()
   @progress = head_start
 }
 
 pub fn open(chosen: Ticket) {
   @ticket = chosen
   @current = Game(chosen.puzzle())
-  restart()
+  @progress = head_start
 }
 
 task circle {

@@ -10,6 +10,7 @@ pub data Score is Json { skips: Size, stars: Stars }
 pub fn Score.of(skips: Size, par: Size, was_hinted: Bool = false) -> Score {
   claim result.skips == skips
   claim (result.stars == max_stars) == (skips <= par and not was_hinted)
+  claim (result.stars == 1) == (skips > par + 2)
 
   stars = if skips <= par and not was_hinted { 3 } else if skips - par <= 2 { 2 } else { 1 }
   Score { skips, stars }

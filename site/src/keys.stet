@@ -17,7 +17,7 @@ var listener = shortcuts.Listener()
 pub fn press(event: KeyEvent) {
   if event.key == " " {
     event.prevent_default()
-    shade.hold(:space_key)
+    shade.hold_key(:space)
   } else if not event.repeat and @listener.press(event, shortcut_list) is some(command) {
     commands.run(command)
   }
@@ -26,6 +26,6 @@ pub fn press(event: KeyEvent) {
 pub fn release(event: KeyEvent) {
   if event.key == " " and overlay.shown is none {
     event.prevent_default()
-    shade.release(:space_key)
+    shade.release_key(:space)
   }
 }

@@ -1,17 +1,34 @@
 // The lamp's shade, which is down for as long as anything holds it.
 import ./ring { Beam }
 
+const main_button = 0
+
+pub type Key = space | enter
+
 // Each is kept apart, so that lifting a finger doesn't undo a key that's still held.
-pub type Holder = pointer(id: Int) | space_key | enter_key
+type Holder = pointer(id: Int) | key(Key)
 
 var holders = Set<Holder>()
 
 pub live is_down = not @holders.is_empty()
 pub live beam: Beam = if @is_down { :shaded } else { :lit }
 
-pub fn hold(holder: Holder) { @holders.add(holder) }
+fn hold(holder: Holder) { @holders.add(holder) }
 
-pub fn release(holder: Holder) { _ = @holders.swap_remove(holder) }
+fn release(holder: Holder) { _ = @holders.swap_remove(holder) }
+
+pub fn hold_pointer(event: PointerEvent) {
+  // A right or a middle click never costs a skip. A finger or a pen's tip counts as button 0.
+  claim before hold(_) { event.button == 0 }
+
+  if event.button == main_button { hold(:pointer(event.id)) }
+}
+
+pub fn release_pointer(event: PointerEvent) { release(:pointer(event.id)) }
+
+pub fn hold_key(key: Key) { hold(:key(key)) }
+
+pub fn release_key(key: Key) { release(:key(key)) }
 
 pub fn release_all() { @holders = Set() }
 

@@ -1,5 +1,5 @@
-import test_tabs { css, open_tab, wait }
-import ./helpers { is_shaded, next_card, shade_button, values, wait_for_visits }
+import test_tabs { css, open_tab, role, wait }
+import ./helpers { is_shaded, next_card, shade_button, skips, values, wait_for_visits }
 
 with test_tabs
 
@@ -84,4 +84,32 @@ test "leaving the tab lifts the shade, and the lamp waits" {
   tab.show()
   wait(200ms)
   expect not is_shaded(tab) and next_card(tab) == "Red" and values(tab) == "TTF"
+}
+
+test "two fingers hold the shade until both have lifted" {
+  tab = open_tab("/")
+  tab.finger_down(shade_button, 20.0, 20.0, finger: 1)
+  tab.finger_down(shade_button, 60.0, 20.0, finger: 2)
+  tab.finger_up(finger: 1)
+  expect is_shaded(tab)
+  tab.finger_up(finger: 2)
+  expect not is_shaded(tab)
+}
+
+test "Space in a dialog presses the dialog's button, and leaves the shade up" {
+  tab = open_tab("/")
+  tab.click(role(:button, "How to play"))
+  tab.press_in("Close", "space")
+  expect tab.count(css("dialog")) == 0 and not is_shaded(tab)
+  wait_for_visits(tab, 1)
+  expect skips(tab) == "0"
+}
+
+test "Space on a dialog's text doesn't leave the shade down" {
+  tab = open_tab("/")
+  tab.click(role(:button, "How to play"))
+  tab.click(css("dialog h2"))
+  tab.press("space")
+  tab.press("escape")
+  expect tab.count(css("dialog")) == 0 and not is_shaded(tab)
 }

@@ -13,15 +13,15 @@ pub view ShadeButton() {
     class="shade plain"
     aria-label="Hold to shade the lamp"
     aria-pressed={shade.is_down}
-    on.pointerdown={if event.button == 0 { shade.hold(:pointer(event.id)) }}
+    on.pointerdown={shade.hold_pointer(event)}
     // With a handler for moves, the button hears the pointer lift even after it has slid off.
     on.pointermove={}
-    on.pointerup={shade.release(:pointer(event.id))}
-    on.pointercancel={shade.release(:pointer(event.id))}
+    on.pointerup={shade.release_pointer(event)}
+    on.pointercancel={shade.release_pointer(event)}
     on.contextmenu={event.prevent_default()}
-    on.keydown.enter={shade.hold(:enter_key)}
-    on.keyup={if event.key == "Enter" { shade.release(:enter_key) }}
-    on.blur={shade.release(:enter_key)}
+    on.keydown.enter={shade.hold_key(:enter)}
+    on.keyup={if event.key == "Enter" { shade.release_key(:enter) }}
+    on.blur={shade.release_key(:enter)}
   >
     <Icon name={if shade.is_down { icons.lightbulb_off } else { icons.lightbulb }}/>
     <span>{caption(shade.is_down, play.is_paused)}</span>

@@ -4,6 +4,10 @@
 import random
 import test_tabs { BrowserTab, css, open_tab, wait }
 import ./helpers { is_won, next_card, skips, step_through, text_of, title }
+import ./puzzle { Puzzle }
+import ./ring { Position }
+import ./statement { Truths }
+import ./tour
 
 with test_tabs
 
@@ -118,4 +122,89 @@ test "random use leaves the page true to its rules" {
   tab.run_random_steps(80)
   if tab.count(css("dialog")) > 0 { tab.press("escape") }
   check_standings(tab)
+}
+
+// The referee's own account of a try. It keeps the table as it stood before each visit.
+data Visit { before: Table, is_skip: Bool }
+data Account { now: Table, visits: List<Visit> = [], was_hinted: Bool = false }
+
+fn Table.is_settled(self) -> Bool {
+  List.filled_by(@names.size, seat => @values[seat] == @is_so(seat)).all(it => it)
+}
+
+fn Account.next_seat(self) -> Int { @visits.size % @now.names.size }
+
+fn Account.skips(self) -> Int { @visits.count(visit => visit.is_skip) }
+
+fn Account.visit(edit self, is_skip: Bool) {
+  seat = @next_seat()
+  value = if is_skip { @now.values[seat] } else { @now.is_so(seat) }
+  @visits.push(Visit { before: @now, is_skip })
+  @now.values[seat] = value
+}
+
+fn Account.go_back_to(edit self, visit_count: Int) {
+  while @visits.size > visit_count and @visits.pop() is some(visit) { @now = visit.before }
+}
+
+fn Account.press(edit self, key: Str) {
+  if @now.is_settled() and key != "r" { return }
+  match key {
+    "l" => @visit(false)
+    "s" => @visit(true)
+    "b" => @go_back_to(@visits.size - 1)
+    "u" => @go_back_to(@visits.find_last_where(visit => visit.is_skip) else @visits.size)
+    "h" => @was_hinted = true
+    else => {
+      @go_back_to(0)
+      @was_hinted = false
+    }
+  }
+}
+
+fn Account.stars(self, par: Int) -> Int {
+  match @skips() - par {
+    0 if not @was_hinted => 3
+    0..=2 => 2
+    else => 1
+  }
+}
+
+// Random keys seldom win, so the solver picks many of the moves. It has no say in what's expected.
+fn Account.best_key(self, puzzle: Puzzle) -> Text {
+  truths = Truths.of(puzzle.ring.seats().filter(seat => @now.values[seat]))
+  beam = puzzle.chart.best_beam(puzzle.ring, Position { truths, lamp: @next_seat() })
+  if beam == :shaded { "s" } else { "l" }
+}
+
+test "through any mix of moves, undoing, hints and restarts, the page keeps the score right" {
+  set_time_limit(120s)
+  (number, par) = each((1, 1), (3, 2), (4, 2))
+  puzzle = tour.stop(number).puzzle()
+  tab = open_tab("/?ring=tour-{number}")
+  tab.press("p")
+  var rng = random.new(each(1, 2)), account = Account { now: look(tab) }
+  var winning_skips = List<Int>(), winning_stars = List<Int>()
+  keys: List<Text> = ["l", "l", "l", "s", "b", "u", "h", "r"]
+  for _ in 0..150 {
+    is_steering = not is_won(tab) and rng.chance(0.6)
+    key = if is_steering { account.best_key(puzzle) } else { keys[rng.below(keys.size)] }
+    tab.press(key)
+    account.press(key)
+
+    expect look(tab) == account.now and skips(tab) == "{account.skips()}"
+    expect is_won(tab) == account.now.is_settled()
+    if is_won(tab) {
+      expect tab.count(css(".award .earned")) == account.stars(par)
+      winning_skips.push(account.skips())
+      winning_stars.push(account.stars(par))
+    } else {
+      expect next_card(tab) == account.now.names[account.next_seat()]
+    }
+  }
+
+  tab.reload()
+  expect text_of(tab, "#best") == "{winning_skips.min() else panic("no game was won")}"
+  tab.click("Rings")
+  expect some(tab.count(css(".stub .earned"))) == winning_stars.max()
 }

@@ -144,9 +144,23 @@ pub proof fn nothing_beats_best_finish(game: Game, beams: [Beam]) {
 // If the lamp has been here since the last skip, it's going in circles. This gives how many laps
 // each circle takes.
 pub fn Game.circle_laps(self) -> Int? {
+  claim if result is some(laps) {
+    laps >= 1 and @after_watching(laps * @ring().size()) == @position
+  }
+
   for i, turn in reverse @turns {
+    invariant every later in @turns[i..] { later.beam == :lit }
+
     if turn.beam == :shaded { break }
-    if turn.from == @position { return (@turns.size - i) / @ring().size() }
+    if turn.from == @position {
+      spec beams = @turns.map(each_turn => each_turn.beam)
+      proof puzzle.played_splits(@ring(), @puzzle.start, beams, i)
+      prove beams[i..] == List.filled(@turns.size - i, Beam.lit)
+      prove beams[..i] == @turns[..i].map(earlier => earlier.beam)
+      prove @after_watching(@turns.size - i) == @position
+      prove (@turns.size - i) % @ring().size() == 0
+      return (@turns.size - i) / @ring().size()
+    }
   }
 
   none

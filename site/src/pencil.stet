@@ -19,6 +19,11 @@ pub fn Pencil.cycle(edit self, seat: Seat) {
 
 // Whether this card would disagree, however the cards that have no guess were turned.
 pub fn Pencil.clashes(self, ring: Ring, seat: Seat) -> Bool {
+  // Guesses that are all right are never told that they won't fit.
+  claim every ending in ring.settled_patterns() {
+    if every guessed, value in @guesses { ending.at(guessed) == value } { not result }
+  }
+
   @guesses.has(seat)
     and not ring.patterns().any(truths => @allows(truths) and ring.agrees(seat, truths))
 }

@@ -114,6 +114,14 @@ pub spec fn played(ring: Ring, from: Position, beams: [Beam]) -> Position {
   ring.visit(played(ring, from, beams[..beams.size - 1]), last)
 }
 
+// A game can be played in two sittings.
+pub proof fn played_splits(ring: Ring, from: Position, beams: [Beam], at: Int) {
+  require ring.contains(from) and 0 <= at <= beams.size
+  claim played(ring, from, beams) == played(ring, played(ring, from, beams[..at]), beams[at..])
+
+  if at < beams.size { played_splits(ring, from, beams[..beams.size - 1], at) }
+}
+
 // Whether each of these skips brought a win one skip nearer.
 pub spec fn wastes_nothing(puzzle: Puzzle, from: Position, beams: [Beam]) -> Bool {
   require puzzle.ring.contains(from)

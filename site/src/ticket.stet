@@ -27,6 +27,9 @@ pub fn Ticket.parse(code: Str) -> Ticket? {
   }
 }
 
+// A link leads back to its own ring, and so no two rings share a record.
+pub proof fn code_reads_back(ticket: Ticket) { claim Ticket.parse(ticket.code()) == ticket }
+
 pub fn Ticket.puzzle(self) -> Puzzle {
   match self {
     :tour(number) => tour.stop(number).puzzle()

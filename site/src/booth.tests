@@ -33,3 +33,21 @@ test "a win leads on to the next ring, and Back returns" {
   tab.back()
   expect title(tab) == "A Small Quarrel" and values(tab) == "TTF"
 }
+
+test "winning a dealt ring leads on to another of its level" {
+  tab = open_tab("/?ring=easy-0")
+  while not is_won(tab) {
+    tab.press("h")
+    step_through(tab, if text_of(tab, "#hint").starts_with("Skip") { "-" } else { "o" })
+  }
+
+  wait(1s)
+  tab.click("Next ring")
+  expect title(tab) == "Easy Deal" and not is_won(tab)
+  expect tab.address().starts_with("/?ring=easy-") and tab.address() != "/?ring=easy-0"
+
+  // The win was saved under the ring that was won, and under no other.
+  expect tab.count(css("#best")) == 0
+  tab.back()
+  expect text_of(tab, "#best") == "2"
+}

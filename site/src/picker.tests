@@ -1,4 +1,4 @@
-import test_tabs { css, open_tab, wait }
+import test_tabs { css, open_blank_tab, open_tab, wait }
 import time
 import ./helpers {
   is_shaded, next_card, pick, skips, step_through, text_of, title, wait_for_visits,
@@ -56,4 +56,14 @@ test "picking the ring that's already open keeps a game in progress, and restart
   step_through(tab, "o")
   pick(tab, "A Small Quarrel")
   expect skips(tab) == "0"
+}
+
+// The page's clock starts at 09:00 UTC on 1 March 2027, when it's still February in Honolulu.
+test "the ring of the day goes by the player's own date" {
+  (zone, day) = each(("Asia/Tokyo", "2027-03-01"), ("Pacific/Honolulu", "2027-02-28"))
+  tab = open_blank_tab()
+  tab.set_time_zone(zone)
+  tab.visit("/")
+  pick(tab, "The Ring of the Day")
+  expect tab.address() == "/?ring=day-{day}"
 }

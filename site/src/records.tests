@@ -16,6 +16,20 @@ test "a record improves, never gets worse, and outlasts a reload" {
   expect title(tab) == "A Small Quarrel" and text_of(tab, "#best") == "1"
 }
 
+test "a hinted win can lower the best skips, but never takes a star away" {
+  tab = open_tab("/")
+  for (is_hinted, row, best, stars) in [
+    (false, "----o", "4", 1), (true, "-o", "1", 2), (false, "-o", "1", 3), (true, "-o", "1", 3),
+  ] {
+    tab.press("r")
+    if is_hinted { tab.press("h") }
+    step_through(tab, row)
+    tab.click("Rings")
+    expect text_of(tab, "#best") == best and text_of(tab, "#tour-stars") == "{stars} of 36 stars"
+    tab.click("Close")
+  }
+}
+
 test "a return visit opens the first ring that hasn't been won" {
   step_through(open_tab("/"), "-o")
   expect title(open_tab("/")) == "Bad Neighbors"

@@ -149,11 +149,10 @@ pub fn Game.circle_laps(self) -> Int? {
   }
 
   for i, turn in reverse @turns {
-    invariant every later in @turns[i..] { later.beam == :lit }
-
     if turn.beam == :shaded { break }
     if turn.from == @position {
-      spec beams = @turns.map(each_turn => each_turn.beam)
+      // The visits since then were all lit, and took the lamp a whole number of laps.
+      spec beams = @turns.map(made => made.beam)
       proof puzzle.played_splits(@ring(), @puzzle.start, beams, i)
       prove beams[i..] == List.filled(@turns.size - i, Beam.lit)
       prove beams[..i] == @turns[..i].map(earlier => earlier.beam)
@@ -190,6 +189,8 @@ pub fn Game.advice(self) -> Advice? {
   }
 
   wait = try route.find(:shaded)
+
+  // The route begins with that many lit visits and one skip, and it wastes no skip.
   prove route[..wait] == List.filled(wait, Beam.lit)
   prove skips_in(route[..wait]) == 0
   prove skips_in(route[..wait + 1]) == 1

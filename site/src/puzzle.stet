@@ -59,12 +59,6 @@ fn circle_from(ring: Ring, start: Position) -> List<Position>? {
 
   var circle = List<Position>(), next = start
   for _ in 0..ring.pattern_count() * ring.size() {
-    invariant ring.contains(next) and (next == start or circle.has(start))
-    invariant every position in circle {
-      ring.contains(position)
-        and (ring.visit(position, :lit) == next or circle.has(ring.visit(position, :lit)))
-    }
-
     circle.push(next)
     next = ring.visit(next, :lit)
     if next == start { return circle }

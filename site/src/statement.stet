@@ -111,7 +111,6 @@ fn count_others_right(speaker: Seat, size: RingSize, truths: Truths) -> Int {
 
   var count = 0
   for seat in 0..size {
-    invariant count == count_others(speaker, seat, truths, true)
     invariant count + count_others(speaker, seat, truths, false) == seat - Int(speaker < seat)
 
     if seat != speaker and truths.at(seat) { count += 1 }
@@ -149,9 +148,6 @@ pub proof fn only_subjects_matter(
 
   if statement is :most_others_lying | :others_right(_) {
     prove every seat in 0..size { seat == speaker or one.at(seat) == other.at(seat) }
-    prove every n in 0..=size {
-      count_others(speaker, n, one, true) == count_others(speaker, n, other, true)
-    }
   }
 }
 

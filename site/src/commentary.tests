@@ -34,6 +34,23 @@ test "a hint says when par has been thrown away" {
   expect text_of(tab, "#hint").ends_with("Par is out of reach from here, but you can finish in 2.")
 }
 
+test "a hint counts every skip so far in the finish that it promises" {
+  tab = open_tab("/")
+  step_through(tab, "---")
+  tab.click("Hint")
+  expect text_of(tab, "#hint")
+    == "Skip Red now. Par is out of reach from here, but you can finish in 4."
+  step_through(tab, "-o")
+  expect tab.is_visible("Settled in 4 skips")
+}
+
+test "a dealt ring's tip makes its two promises" {
+  tab = open_tab("/?ring={each("easy-0", "day-2027-01-09")}")
+  expect tab.is_visible(
+    "Just one pattern satisfies every card, and watching is free until your first skip."
+  )
+}
+
 test "a hint costs the third star, but only for that try" {
   tab = open_tab("/")
   tab.click("Hint")

@@ -11,7 +11,7 @@ test "one skip at the right moment wins three stars, and the lamp stops" {
   ride(tab, "o")
   expect is_won(tab) and values(tab) == "TFF" and tab.texts(css(".tally")) == ["3/3"]
   expect tab.is_visible("Settled in 1 skip") and tab.is_visible(role(:img, "3 of 3 stars"))
-  expect tab.is_visible("That’s par. Nobody can do it in fewer.")
+  expect tab.is_visible("That’s par. Nobody can do it in fewer.") and tab.count(css(".over")) == 0
 
   tab.key_down("space")
   wait(5s)
@@ -38,12 +38,17 @@ test "playing again starts the same ring afresh" {
 }
 
 test "sharing copies the score, and a link to the same ring" {
+  (row, score) = each(
+    ("-o", "1 skip (par 1) ★★★"),
+    ("o-ooooo-o", "2 skips (par 1) ★★"),
+    ("----o", "4 skips (par 1) ★"),
+  )
   tab = open_tab("/")
-  step_through(tab, "o-ooooo-o")
+  step_through(tab, row)
   wait(1s)
   tab.click("Share")
   expect tab.is_visible("Copied your score and a link to this ring.")
   lines = (tab.copied() else "").lines()
-  expect lines[0] == "The Liars’ Carousel, A Small Quarrel: settled in 2 skips (par 1) ★★"
+  expect lines[0] == "The Liars’ Carousel, A Small Quarrel: settled in {score}"
   expect lines[1].starts_with("http") and lines[1].ends_with("/?ring=tour-1")
 }

@@ -30,3 +30,15 @@ test "the cards and the shade button fit on the screen together, and nothing ove
     expect not cards[..i].any(other => other.overlaps(card))
   }
 }
+
+test "on a phone, the end of a long statement isn't hidden behind its card's badge" {
+  set_time_limit(120s)
+  tab = open_tab("/?ring=fiendish-5002")
+  tab.click("Pause")
+  tab.resize(390, 700)
+  wait(1s)
+
+  statement = css("#blue .statement")
+  expect tab.texts(statement) == ["Orange and Violet are both right or both lying."]
+  expect not tab.bounding_box(statement).overlaps(tab.bounding_box(css("#blue .standing")))
+}

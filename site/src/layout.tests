@@ -1,4 +1,4 @@
-import test_tabs { BoundingBox, css, open_tab, wait }
+import test_tabs { BoundingBox, css, open_blank_tab, open_tab, wait }
 import ./helpers { shade_button }
 
 with test_tabs
@@ -10,11 +10,13 @@ fn is_inside(inner: BoundingBox, outer: BoundingBox) -> Bool {
     and inner.y + inner.height <= outer.y + outer.height
 }
 
+fn is_above(upper: BoundingBox, lower: BoundingBox) -> Bool { upper.y + upper.height <= lower.y }
+
 test "the cards and the shade button fit on the screen together, and nothing overlaps" {
   set_time_limit(120s)
   (width, height) = each((360, 600), (800, 380), (820, 1100), (1366, 700))
 
-  // These are the fullest rings of each card size, and the second has the longest statement.
+  // These are the fullest rings of each card size.
   tab = open_tab("/?ring={each("tour-7", "tour-11")}")
   tab.click("Pause")
   tab.resize(width, height)
@@ -41,4 +43,36 @@ test "on a phone, the end of a long statement isn't hidden behind its card's bad
   statement = css("#blue .statement")
   expect tab.texts(statement) == ["Orange and Violet are both right or both lying."]
   expect not tab.bounding_box(statement).overlaps(tab.bounding_box(css("#blue .standing")))
+}
+
+// Between them, these Fiendish deals have every statement that the dealer can write.
+const seeds_with_every_statement = [
+  14, 73, 76, 79, 93, 100, 106, 107, 108, 156, 199, 206, 234, 260, 354, 396, 480, 513, 576, 577,
+  583, 707, 787, 868, 1112, 1119, 1139, 1316, 1438,
+]
+
+test "every statement can be read in full, between its card's heading and its badge" {
+  set_time_limit(300s)
+  (width, height) = each((320, 568), (1366, 700))
+  tab = open_blank_tab()
+  tab.set_reduced_motion(true)
+  tab.resize(width, height)
+
+  var seen = Set<Text>(), covered = Set<Text>()
+  for seed in seeds_with_every_statement {
+    tab.visit("/?ring=fiendish-{seed}")
+    headings = tab.bounding_boxes(css(".heading .value"))
+    boxes = tab.bounding_boxes(css(".statement"))
+    badges = tab.bounding_boxes(css(".standing"))
+    for i, words in tab.texts(css(".statement")) {
+      seen.add(words)
+      if not is_above(headings[i], boxes[i]) or not is_above(boxes[i], badges[i]) {
+        covered.add(words)
+      }
+    }
+  }
+
+  // 16 name one card, 28 + 28 + 56 name two, and 7 name none.
+  expect seen.size == 135
+  expect covered == Set()
 }

@@ -12,7 +12,9 @@
 
 .placard {
   display: grid;
-  grid-template: 7.2cqw 1fr / 1fr 7.6cqw;
+  /* The second row has room for four lines, which the longest statements take in a wide font. */
+  grid-template: 6.8cqw 1fr / 1fr 7.6cqw;
+  gap: 0;
   width: 100%;
   height: 100%;
   padding: 0.7cqw 1cqw 1.7cqw;
@@ -54,7 +56,7 @@
   pointer-events: none;
 }
 
-.guess { top: 0; left: 0.6cqw; border-radius: 0.3em; background: #fdf08a; translate: 0 -62%; rotate: -3deg }
+.guess { top: 0; left: 0.6cqw; border-radius: 0.3em; background: #fdf08a; translate: 0 -78%; rotate: -3deg }
 .guess.clashes { background: var(--quarrel) }
 .standing { bottom: 0; left: 50%; background: var(--quarrel); translate: -50% 45% }
 .standing.agrees { background: #1d4a3c; color: #b9f5d3 }
@@ -81,5 +83,5 @@
   .heading .name { font-size: 3.4cqw }
   .value { font-size: 2.4cqw; letter-spacing: 0.06em }
   .standing, .guess { font-size: 2.3cqw; padding-block: 0.15em }
-  .placard { padding-inline: 0.7cqw }
+  .placard { grid-template-rows: 6.5cqw 1fr; padding: 0.5cqw 0.7cqw 1.7cqw }
 }

@@ -76,3 +76,11 @@ test "every statement can be read in full, between its card's heading and its ba
   expect seen.size == 135
   expect covered == Set()
 }
+
+test "a small phone on its side shows the shade button" {
+  set_time_limit(120s)
+  tab = open_tab("/")
+  tab.resize(568, 320)
+  button = tab.bounding_box(shade_button)
+  expect button.y + button.height <= 320.0
+}

@@ -84,3 +84,31 @@ test "a small phone on its side shows the shade button" {
   button = tab.bounding_box(shade_button)
   expect button.y + button.height <= 320.0
 }
+
+test "on a screen of any shape, the whole ring can be watched while the shade button is held" {
+  set_time_limit(300s)
+  tab = open_blank_tab()
+  tab.set_reduced_motion(true)
+
+  // Buttons are larger under a finger.
+  if each(true, false) { tab.add_touch_screen() }
+  tab.visit("/?ring=day-2027-01-09")
+
+  var misfits = List<(Int, Int)>()
+  for width in [320, 375, 480, 568, 607, 608, 667, 800, 1024] {
+    for height in [300, 360, 447, 448, 500, 553, 700] {
+      // No phone is this small both ways.
+      if max(width, height) < 448 { continue }
+      tab.resize(width, height)
+      screen = BoundingBox { x: 0.0, y: 0.0, width: F64(width), height: F64(height) }
+      ring = tab.bounding_box(css(".carousel"))
+      button = tab.bounding_box(shade_button)
+      fits = is_inside(ring, screen) and is_inside(button, screen) and not ring.overlaps(button)
+      if not fits or ring.width < 200.0 or tab.overflows_horizontally(css(".side")) {
+        misfits.push((width, height))
+      }
+    }
+  }
+
+  expect misfits == []
+}

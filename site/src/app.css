@@ -15,14 +15,23 @@ main {
 hgroup p { margin: 0; color: var(--haze); font-size: 0.75rem; letter-spacing: 0.08em; text-transform: uppercase }
 h2 { margin: 0; font-size: 1.5rem; line-height: 1.15 }
 
-@media (orientation: portrait), (width < 38rem) {
+/* A small phone on its side has no room to stack them, so the panel gives up some of its width. */
+@media (width < 42rem) {
+  main { grid-template-columns: minmax(0, calc(100dvh - 2rem)) 50vw; padding-inline: 0.5rem }
+}
+
+@media (orientation: portrait), (width < 38rem) and (height >= 28rem) {
   main {
     grid-template: "top" auto "stage" auto "side" 1fr / minmax(0, max(22rem, 100dvh - 14rem));
     gap: 0.5rem;
     padding: 0.5rem 0.75rem 2rem;
   }
 
-  /* This keeps the shade button on a short screen, just under the carousel. */
+  /* On a short screen, the carousel shrinks to leave room for the shade button under it. */
+  .stage { position: static; justify-self: center; width: min(100% + 1.2rem, max(13rem, 100dvh - 11.25rem)) }
+}
+
+/* Where room is short, the shade button comes before the ring's title. */
+@media (orientation: portrait), (width < 42rem) {
   .side > :global(.shade), .side > :global(.victory) { order: -1 }
-  .stage { position: static; margin-inline: -0.6rem }
 }

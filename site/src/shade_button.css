@@ -10,7 +10,7 @@
   background: linear-gradient(#ffe6a3, #f2b84b);
   box-shadow: 0 0.35rem 0 #9a6a1d, 0 0 2.5rem #ffc45c40;
   color: var(--ink);
-  font: 700 clamp(1rem, 5vw, 1.3rem) var(--font-heading);
+  font: 700 clamp(1rem, 5vmin, 1.3rem) var(--font-heading);
   cursor: pointer;
   touch-action: none;
   user-select: none;

@@ -113,3 +113,14 @@ test "Space on a dialog's text doesn't leave the shade down" {
   tab.press("escape")
   expect tab.count(css("dialog")) == 0 and not is_shaded(tab)
 }
+
+// While another mouse button is down, a browser reports the main one by mousedown and mouseup, and
+// not by pointerdown and pointerup. A test can't hold another button, so it sends those itself.
+test "the shade lifts with the main mouse button, though the right one is still down" {
+  tab = open_tab("/")
+  tab.hover(shade_button)
+  tab.pointer_down()
+  tab.fire_event(shade_button, "mouseup")
+  wait_for_visits(tab, 1)
+  expect skips(tab) == "0"
+}

@@ -1,3 +1,4 @@
+import random
 import test_tabs { css, open_tab, role, wait }
 import ./helpers { is_shaded, next_card, shade_button, skips, values, wait_for_visits }
 
@@ -123,4 +124,30 @@ test "the shade lifts with the main mouse button, though the right one is still 
   tab.fire_event(shade_button, "mouseup")
   wait_for_visits(tab, 1)
   expect skips(tab) == "0"
+}
+
+test "through any presses, the shade is down just while the main button, Space or Enter is" {
+  set_time_limit(120s)
+  tab = open_tab("/")
+  tab.focus(shade_button)
+  var rng = random.new(each(1, 2)), held = Set<Text>()
+  inputs: List<Text> = ["main", "main", "right", "space", "enter"]
+  for _ in 0..100 {
+    input = inputs[rng.below(inputs.size)]
+    is_press = not held.has(input)
+    if is_press { held.add(input) } else { _ = held.swap_remove(input) }
+    way = if is_press { "down" } else { "up" }
+    match input {
+      "main" => {
+        if not held.has("right") { tab.fire_event(shade_button, "pointer{way}") }
+        tab.fire_event(shade_button, "mouse{way}")
+      }
+      "right" => if not is_press and not held.has("main") {
+        tab.fire_event(shade_button, "pointerup")
+      }
+      else => if is_press { tab.key_down(input) } else { tab.key_up(input) }
+    }
+
+    expect is_shaded(tab) == (held.has("main") or held.has("space") or held.has("enter"))
+  }
 }

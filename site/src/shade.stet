@@ -6,7 +6,7 @@ const main_button = 0
 pub type Key = space | enter
 
 // Each is kept apart, so that lifting a finger doesn't undo a key that's still held.
-type Holder = pointer(id: Int) | key(Key)
+type Holder = mouse_or_pen | finger(id: Int) | key(Key)
 
 var holders = Set<Holder>()
 
@@ -17,14 +17,22 @@ fn hold(holder: Holder) { @holders.add(holder) }
 
 fn release(holder: Holder) { _ = @holders.swap_remove(holder) }
 
-pub fn hold_pointer(event: PointerEvent) {
-  // A right or a middle click never costs a skip. A finger or a pen's tip counts as button 0.
-  claim before hold(_) { event.button == 0 }
-
-  if event.button == main_button { hold(:pointer(event.id)) }
+fn holder_of(event: PointerEvent) -> Holder {
+  if event.touch { :finger(event.id) } else { :mouse_or_pen }
 }
 
-pub fn release_pointer(event: PointerEvent) { release(:pointer(event.id)) }
+pub fn hold_pointer(event: PointerEvent) {
+  // A right or a middle click never lowers the shade. A finger or a pen's tip counts as button 0.
+  claim before hold(_) { event.button == 0 }
+
+  if event.button == main_button { hold(holder_of(event)) }
+}
+
+pub fn release_pointer(event: PointerEvent) { release(holder_of(event)) }
+
+pub fn release_mouse_button(event: PointerEvent) {
+  if event.button == main_button { release(holder_of(event)) }
+}
 
 pub fn hold_key(key: Key) { hold(:key(key)) }
 

@@ -151,3 +151,18 @@ test "through any presses, the shade is down just while the main button, Space o
     expect is_shaded(tab) == (held.has("main") or held.has("space") or held.has("enter"))
   }
 }
+
+test "a press that the browser doesn't follow off the button can't leave the shade stuck" {
+  tab = open_tab("/")
+  tab.hover(shade_button)
+  tab.fire_event(shade_button, "mousedown")
+  expect is_shaded(tab)
+  tab.hover(css("h1"))
+  expect not is_shaded(tab)
+}
+
+test "the mouse events that follow a tap leave the shade up" {
+  tab = open_tab("/")
+  tab.tap(shade_button)
+  expect not is_shaded(tab)
+}

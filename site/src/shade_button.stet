@@ -18,6 +18,11 @@ pub view ShadeButton() {
     on.pointermove={}
     on.pointerup={shade.release_pointer(event)}
     on.pointercancel={shade.release_pointer(event)}
+    // While another mouse button is down, the main one sends no pointerdown or pointerup. Nor is
+    // the pointer followed if that other button was pressed elsewhere, so leaving has to let go.
+    on.mousedown={shade.hold_pointer(event)}
+    on.mouseup={shade.release_mouse_button(event)}
+    on.pointerleave={shade.release_pointer(event)}
     on.contextmenu={event.prevent_default()}
     on.keydown.enter={shade.hold_key(:enter)}
     on.keyup={if event.key == "Enter" { shade.release_key(:enter) }}

@@ -42,3 +42,20 @@ test "only its subjects can change a statement" (
   flipped = truths.turned(seat, not truths.at(seat))
   expect statement.holds(speaker, size, flipped) == statement.holds(speaker, size, truths)
 }
+
+// `only_subjects_matter` would allow extra subjects, and the page would draw threads to them.
+test "a statement's subjects are just the cards that it speaks of" {
+  cases: List<(Statement, List<Seat>)> = [
+    (:right(2), [2]),
+    (:lying(3), [3]),
+    (:alike(2, 3), [2, 3]),
+    (:either_lying(2, 3), [2, 3]),
+    (:if_then(3, 2), [2, 3]),
+    (:both_neighbors_right, [1, 4]),
+    (:both_neighbors_lying, [1, 4]),
+    (:one_neighbor_lying, [1, 4]),
+    (:most_others_lying, [1, 2, 3, 4]),
+    (:others_right(2), [1, 2, 3, 4]),
+  ]
+  for (statement, subjects) in cases { expect statement.subjects(0, 5).sorted() == subjects }
+}

@@ -2,14 +2,13 @@
 import icons { Icon }
 import ./face { Face }
 import ./floor_plan
-import ./pencil { Pencil }
 import ./play
 import ./sentence { Sentence }
 import ./statement { Seat }
 import ./wording { color_of, value_name }
 
 // `examined` is the card that the pointer or the focus is on.
-pub view Card(seat: Seat, edit pencil: Pencil, edit examined: Seat?) {
+pub view Card(seat: Seat, edit examined: Seat?) {
   live color = color_of(seat)
   live is_true = play.truths.at(seat)
   live middle = floor_plan.seat_point(seat, play.ring.size())
@@ -32,7 +31,7 @@ pub view Card(seat: Seat, edit pencil: Pencil, edit examined: Seat?) {
       class="placard plain"
       class.true={@is_true}
       class.false={not @is_true}
-      on.click={@pencil.cycle(seat)}
+      on.click={play.cycle_guess(seat)}
       on.keyup.tab={@examined = seat}
       on.blur={leave()}
     >
@@ -46,8 +45,8 @@ pub view Card(seat: Seat, edit pencil: Pencil, edit examined: Seat?) {
       </span>
     </button>
     <Standing agrees={play.ring.agrees(seat, play.truths)}/>
-    if @pencil.guess(seat) is some(guess) {
-      <Guess value={guess} clashes={@pencil.clashes(play.ring, seat)}/>
+    if play.pencil.guess(seat) is some(guess) {
+      <Guess value={guess} clashes={play.pencil.clashes(play.ring, seat)}/>
     }
     if play.current.turns.last() is some(turn) and turn.from.lamp == seat {
       <span class="visit {turn.beam.name}">

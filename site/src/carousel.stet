@@ -2,14 +2,12 @@
 import ./card { Card }
 import ./confetti { Confetti }
 import ./lamp { Lamp }
-import ./pencil { Pencil }
 import ./play
 import ./scenery { Scenery }
 import ./statement { Seat }
 import ./threads { Threads }
 
 pub view Carousel() {
-  var pencil = Pencil()
   var examined: Seat? = none
 
   <div class="carousel">
@@ -21,7 +19,7 @@ pub view Carousel() {
     </svg>
     <ol aria-label="The cards, in the order that the lamp visits them">
       for seat in play.ring.seats() {
-        <Card seat={seat} pencil={edit @pencil} examined={edit @examined}/>
+        <Card seat={seat} examined={edit @examined}/>
       }
     </ol>
     if play.is_won { <Confetti/> }

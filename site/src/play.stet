@@ -3,10 +3,12 @@ import ./booth
 import ./game { Game }
 import ./music_box
 import ./overlay
+import ./pencil { Pencil }
 import ./records
 import ./ring { Beam }
 import ./settings
 import ./shade
+import ./statement { Seat }
 import ./ticket { Ticket }
 import ./tune
 
@@ -18,6 +20,7 @@ const head_start = 0.3
 
 pub var ticket = booth.first_ticket()
 pub var current = Game(@ticket.puzzle())
+pub var pencil = Pencil()
 
 // How far the lamp has come from the last card toward the next, from 0 to 1.
 pub var progress = head_start
@@ -64,6 +67,8 @@ pub fn ask_for_hint() {
   @current.ask_for_hint()
 }
 
+pub fn cycle_guess(seat: Seat) { @pencil.cycle(seat) }
+
 pub fn restart() {
   @current.restart()
   @progress = head_start
@@ -72,6 +77,7 @@ pub fn restart() {
 pub fn open(chosen: Ticket) {
   @ticket = chosen
   @current = Game(chosen.puzzle())
+  @pencil = Pencil()
   @progress = head_start
 }
 

@@ -32,6 +32,25 @@ pub fn Game.new(take puzzle: Puzzle) -> Game {
   Game { position: puzzle.start, puzzle, turns: [], hint: :unasked }
 }
 
+// The game that these visits make. Gives none if any of them wins it.
+pub fn Game.replay(take puzzle: Puzzle, beams: [Beam], hint: Hint) -> Game? {
+  claim if result is some(game) {
+    game.puzzle == puzzle
+      and game.turns.map(turn => turn.beam) == beams
+      and game.hint == hint
+      and not game.is_won()
+  }
+
+  var game = Game(puzzle)
+  for beam in beams {
+    game.visit(beam)
+    if game.is_won() { return none }
+  }
+
+  game.hint = hint
+  game
+}
+
 pub fn Game.ring(self) -> read Ring { @puzzle.ring }
 
 pub fn Game.truths(self) -> Truths { @position.truths }

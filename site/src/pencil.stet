@@ -1,12 +1,19 @@
 // The player's guesses at how the ring ends. They have no effect on the game.
+import json { Json }
 import ./ring { Ring }
 import ./statement { Seat, Truths }
 
 pub type Pencil { guesses: Map<Seat, Bool> }
+pub Pencil is Json
 
 pub fn Pencil.new() -> Pencil { Pencil { guesses: Map() } }
 
 pub fn Pencil.guess(self, seat: Seat) -> Bool? { copy @guesses.get(seat) }
+
+pub fn Pencil.is_empty(self) -> Bool { @guesses.is_empty() }
+
+// Whether every guess is about a card that this ring has.
+pub fn Pencil.is_for(self, ring: Ring) -> Bool { @guesses.all((seat, _) => seat < ring.size()) }
 
 // A guess goes from true to false, and is then rubbed out.
 pub fn Pencil.cycle(edit self, seat: Seat) {

@@ -33,7 +33,8 @@ pub view Help() {
     </ol>
     <p class="muted">
       "You can’t get stuck, and there’s no clock. Use Light and Skip to go a card at a time, "
-      "and click a card to pencil in how you think it ends."
+      "and click a card to pencil in how you think it ends. "
+      "An unfinished game is kept in this browser, so you can leave and come back to it."
     </p>
     <shortcuts.Sheet class="keys" commands={keys.shortcut_list}/>
   </Panel>

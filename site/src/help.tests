@@ -5,6 +5,7 @@ test "the help lists the keys, and the lamp waits until it's closed" with test_t
   tab = open_tab("/")
   tab.click(role(:button, "How to play"))
   expect tab.is_visible("Undo the last skip")
+  expect tab.has_text(css("dialog"), "An unfinished game is kept")
   wait(5s)
   expect next_card(tab) == "Red"
   tab.click("Close")

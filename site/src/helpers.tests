@@ -48,3 +48,14 @@ pub fn pick(tab: BrowserTab, name: Str) {
   tab.click("Rings")
   tab.click(css(".stub b", text: name))
 }
+
+pub const picked_up = "Picked up where you left off."
+
+// Opens a ring, and stops a running lamp before its first visit.
+pub fn open_paused(code: Str) -> BrowserTab {
+  tab = test_tabs.open_tab("/?ring={code}")
+  if tab.is_visible("Pause") { tab.click("Pause") }
+  tab
+}
+
+pub fn notices(tab: BrowserTab) -> Int { tab.count(css(".toast")) }

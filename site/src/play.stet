@@ -1,4 +1,6 @@
 // The game that's being played, and the lamp's travel between its visits.
+import widgets/toasts
+import ./bookmark { Bookmark }
 import ./booth
 import ./game { Game }
 import ./music_box
@@ -8,6 +10,7 @@ import ./records
 import ./ring { Beam }
 import ./settings
 import ./shade
+import ./shelf
 import ./statement { Seat }
 import ./ticket { Ticket }
 import ./tune
@@ -21,6 +24,14 @@ const head_start = 0.3
 pub var ticket = booth.first_ticket()
 pub var current = Game(@ticket.puzzle())
 pub var pencil = Pencil()
+
+// This tab's game as of its last save. The shelf may have another tab's by now.
+var last_kept: Bookmark? = none
+
+tested claim @last_kept == Bookmark.of(@current, @pencil)
+
+// Whether the player has been told that there's no room for this game.
+var is_warned = false
 
 // How far the lamp has come from the last card toward the next, from 0 to 1.
 pub var progress = head_start
@@ -39,6 +50,9 @@ fn visit(beam: Beam) {
   @current.visit(beam)
   @progress = 0.0
   music_box.play(tune.notes(@current))
+
+  // A won game gives up its room before its score needs any.
+  keep()
   if @current.score() is some(score) { records.add(@ticket, score) }
 }
 
@@ -54,32 +68,74 @@ pub fn step_back() {
   @is_paused = true
   @current.rewind(@current.turns.size - 1)
   @progress = head_start
+  keep()
 }
 
 pub fn undo_skip() {
   @is_paused = true
   @current.undo_skip()
   @progress = head_start
+  keep()
 }
 
 pub fn ask_for_hint() {
   @is_paused = true
   @current.ask_for_hint()
+  keep()
 }
 
-pub fn cycle_guess(seat: Seat) { @pencil.cycle(seat) }
+pub fn cycle_guess(seat: Seat) {
+  @pencil.cycle(seat)
+  keep()
+}
 
 pub fn restart() {
   @current.restart()
   @progress = head_start
+  keep()
 }
 
 pub fn open(chosen: Ticket) {
   @ticket = chosen
   @current = Game(chosen.puzzle())
   @pencil = Pencil()
+  @last_kept = none
+  @is_warned = false
   @progress = head_start
+  pick_up()
 }
+
+// Only a change is saved, so a tab that has only watched leaves another tab's game alone.
+fn keep() {
+  latest = Bookmark.of(@current, @pencil)
+  if latest == @last_kept { return }
+  @last_kept = latest
+
+  unfinished = latest else return shelf.remove(@ticket)
+  is_kept = shelf.put(@ticket, unfinished)
+  if not is_kept and not @is_warned {
+    toasts.show("There’s no room to keep this game, but you can play on.", kind: :warning)
+  }
+
+  @is_warned = not is_kept
+}
+
+// Swaps a ring that has just opened for its kept game, if it has one.
+fn pick_up() {
+  if shelf.find(@ticket) is some(found) and found.game(@current.puzzle) is some(resumed) {
+    @current = resumed
+    @pencil = found.pencil
+    @last_kept = found
+    @is_paused = true
+    shade.release_all()
+    toasts.show("Picked up where you left off.", duration: 3s)
+  } else if shelf.has(@ticket) {
+    shelf.remove(@ticket)
+    toasts.show("This ring’s kept game was damaged, so it starts afresh.", kind: :warning)
+  }
+}
+
+task pick_up_first_ring { pick_up() }
 
 task circle {
   run while not @is_won and not @is_paused and overlay.shown is none

@@ -1,0 +1,123 @@
+// Kept games among tabs, damage and a full store.
+import test_tabs { css, open_blank_tab, open_tab, wait }
+import ./helpers {
+  is_won, next_card, notices, open_paused, picked_up, skips, step_through, text_of, values,
+}
+import ./pencil { Pencil }
+
+with test_tabs
+
+const damaged = "This ring’s kept game was damaged, so it starts afresh."
+const no_room = "There’s no room to keep this game, but you can play on."
+
+test "tabs on different rings keep both games, and damage to one drops it alone" {
+  set_time_limit(120s)
+  step_through(open_paused("tour-1"), "-o")
+  (first, second) = (open_paused("tour-6"), open_paused("hard-7"))
+  step_through(first, "-")
+  step_through(second, "o-")
+  first.close()
+  second.close()
+
+  tab = open_tab("/?ring=tour-6")
+  expect skips(tab) == "1" and next_card(tab) == "Blue"
+  tab.visit("/?ring=hard-7")
+  expect skips(tab) == "1" and next_card(tab) == "Gold"
+
+  (kept, other) =
+    (tab.stored(:local, key_of(:tour(6))), tab.stored(:local, key_of(:dealt(:hard, 7))))
+  text = kept else panic("tour-6 wasn't kept")
+  tab.store(
+    :local,
+    key_of(:tour(6)),
+    each("", text[..30], text.replace("unasked", "spent"), other else ""),
+  )
+  tab.visit("/?ring=tour-6")
+  expect tab.is_visible(damaged) and notices(tab) == 1
+  expect values(tab) == "TFTFT" and next_card(tab) == "Red" and skips(tab) == "0"
+  tab.reload()
+  expect notices(tab) == 0
+
+  tab.visit("/?ring=hard-7")
+  expect skips(tab) == "1" and next_card(tab) == "Gold"
+  tab.click("Rings")
+  expect text_of(tab, "#tour-stars") == "3 of 36 stars"
+}
+
+test "a kept game that couldn't have been played is dropped, and earns no score" {
+  // Skip, Light wins this ring.
+  visits: List<u8> = each([1, 0], [1, 0, 0])
+  tab = open_blank_tab()
+  forged = Bookmark { visits, hint: :unasked, pencil: Pencil() }
+  tab.store(:local, key_of(:tour(1)), forged.write("tour-1"))
+  tab.visit("/?ring=tour-1")
+  expect tab.is_visible(damaged) and values(tab) == "TTF" and skips(tab) == "0"
+  expect tab.stored_keys(:local) == []
+}
+
+test "with two tabs on one ring, the later change is kept, and neither screen jumps" {
+  first = open_paused("tour-6")
+  step_through(first, "-")
+  second = open_paused("tour-6")
+  step_through(first, "--")
+  step_through(second, "-")
+  wait(1s)
+  expect skips(first) == "3" and skips(second) == "2" and skips(open_tab("/?ring=tour-6")) == "2"
+  step_through(first, "o")
+  wait(1s)
+  expect skips(second) == "2" and skips(open_tab("/?ring=tour-6")) == "3"
+}
+
+test "a tab that has only watched never drops the other's game" {
+  (watcher, player) = (open_tab("/?ring=tour-6"), open_paused("tour-6"))
+  step_through(player, "-")
+  player.close()
+  wait(5s)
+  for button in ["Light", "Back", "Restart"] { watcher.click(button) }
+
+  expect skips(watcher) == "0"
+  watcher.reload()
+  expect skips(watcher) == "1" and next_card(watcher) == "Blue"
+}
+
+test "a tab that picks a game up and changes nothing leaves a later one alone" {
+  player = open_paused("tour-6")
+  player.click("Hint")
+  looker = open_paused("tour-6")
+  step_through(player, "-")
+  looker.click("Hint")
+  looker.reload()
+  expect skips(looker) == "1"
+}
+
+test "when storage is full, play goes on with one notice, and no older game comes back" {
+  tab = open_paused("tour-1")
+  step_through(tab, "-")
+  tab.set_storage_full(true)
+  tab.click("Hint")
+  step_through(tab, "--")
+  expect skips(tab) == "3" and tab.is_visible(no_room) and notices(tab) == 1
+  expect not open_tab("/?ring=tour-1").is_visible(picked_up)
+  step_through(tab, "-o")
+  expect is_won(tab)
+}
+
+test "once there's room again, the whole game is kept at its next change" {
+  tab = open_paused("tour-6")
+  tab.set_storage_full(true)
+  step_through(tab, "--")
+  tab.set_storage_full(false)
+  step_through(tab, "o")
+  tab.reload()
+  expect skips(tab) == "2" and next_card(tab) == "Green"
+}
+
+test "scores and a pace that were saved before games were kept still open" {
+  tab = open_blank_tab()
+  tab.store(:local, "liars-carousel.records", `{"by_code":{"tour-1":{"skips":2,"stars":2}}}`)
+  tab.store(:local, "liars-carousel.settings", `{"pace":"brisk"}`)
+  tab.visit("/?ring=tour-1")
+  step_through(tab, "-")
+  tab.reload()
+  expect text_of(tab, "#best") == "2" and tab.texts(css(".pace [aria-pressed=true]")) == ["Brisk"]
+}

@@ -36,6 +36,8 @@ pub fn go_to(chosen: Ticket) {
   if chosen != play.ticket {
     router.push("?ring={chosen.code()}")
     play.open(chosen)
+  } else if play.is_overtaken() {
+    play.open(chosen)
   } else if play.is_won {
     play.restart()
   }

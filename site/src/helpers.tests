@@ -59,3 +59,12 @@ pub fn open_paused(code: Str) -> BrowserTab {
 }
 
 pub fn notices(tab: BrowserTab) -> Int { tab.count(css(".toast")) }
+
+// Reads the dialog of rings' list of unfinished games.
+pub fn unfinished(tab: BrowserTab) -> List<Text> {
+  tab.click("Rings")
+  listed = tab.texts(css(".unfinished > *")).chunks(3).map(parts => parts.join(" "))
+  expect tab.is_visible(css("h3", text: "Unfinished")) == not listed.is_empty()
+  tab.click("Close")
+  listed
+}

@@ -2,7 +2,7 @@ h3 { display: flex; align-items: baseline; justify-content: space-between; margi
 small { color: var(--haze); font: 400 0.75rem var(--font-sans) }
 .tickets { display: grid; grid-template-columns: repeat(auto-fit, minmax(8.6rem, 1fr)); gap: 0.5rem }
 
-.stub {
+.stub, .unfinished {
   display: grid;
   align-content: center;
   justify-items: center;
@@ -15,6 +15,6 @@ small { color: var(--haze); font: 400 0.75rem var(--font-sans) }
   cursor: pointer;
 }
 
-.stub b { font: 700 1rem / 1.15 var(--font-heading) }
-.stub:hover { border-color: var(--brass); background: var(--muted) }
-.stub[aria-current] { border-color: var(--lamplight); background: #43304a }
+:is(.stub, .unfinished) b { font: 700 1rem / 1.15 var(--font-heading) }
+:is(.stub, .unfinished):hover { border-color: var(--brass); background: var(--muted) }
+:is(.stub, .unfinished)[aria-current] { border-color: var(--lamplight); background: #43304a }

@@ -7,14 +7,22 @@ import ./panel { Panel }
 import ./play
 import ./records
 import ./score { max_stars }
+import ./shelf { Listing }
 import ./stars { StarRow }
 import ./ticket { Ticket }
 import ./tour
 
 pub view Picker() {
   var today = locale.local_date(Clock.now())
+  var unfinished = shelf.listings()
 
   <Panel title="Choose a ring">
+    if not @unfinished.is_empty() {
+      <h3>"Unfinished"</h3>
+      <div class="tickets">
+        for listing in @unfinished { <UnfinishedStub listing={listing}/> }
+      </div>
+    }
     <h3>
       "The tour"
       <small id="tour-stars">"{records.tour_stars} of {tour.length * max_stars} stars"</small>
@@ -52,13 +60,27 @@ view Stub(ticket: Ticket, note: Str) {
     class="stub plain"
     aria-current={if ticket == play.ticket { "true" }}
     autofocus={ticket == play.ticket}
-    on.click={
-      overlay.close()
-      booth.go_to(ticket)
-    }
+    on.click={choose(ticket)}
   >
     <small>{note}</small>
     <b>{ticket.title()}</b>
     <StarRow count={records.stars(ticket)}/>
   </button>
+}
+
+view UnfinishedStub(listing: Listing) {
+  <button
+    class="unfinished plain"
+    aria-current={if listing.ticket == play.ticket { "true" }}
+    on.click={choose(listing.ticket)}
+  >
+    <small>{listing.ticket.series()}</small>
+    <b>{listing.ticket.title()}</b>
+    <small>{listing.skips.with_noun("skip", "skips")}</small>
+  </button>
+}
+
+fn choose(ticket: Ticket) {
+  overlay.close()
+  booth.go_to(ticket)
 }

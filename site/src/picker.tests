@@ -1,7 +1,8 @@
 import test_tabs { css, open_blank_tab, open_tab, wait }
 import time
 import ./helpers {
-  is_shaded, next_card, pick, skips, step_through, text_of, title, wait_for_visits,
+  is_shaded, next_card, pick, skips, step_through, text_of, title, open_paused, picked_up,
+  unfinished, wait_for_visits,
 }
 
 with test_tabs
@@ -66,4 +67,38 @@ test "the ring of the day goes by the player's own date" {
   tab.visit("/")
   pick(tab, "The Ring of the Day")
   expect tab.address() == "/?ring=day-{day}"
+}
+
+test "unfinished games are listed by their latest change, and choosing one opens it" {
+  set_time_limit(120s)
+  tab = open_paused("easy-3")
+  step_through(tab, "-")
+  step_through(open_paused("day-2027-01-09"), "-o-")
+  open_paused("tour-8").click("Hint")
+  (easy, daily, tour_stop) = (
+    "No. 3 Easy Deal 1 skip",
+    "2027-01-09 The Ring of the Day 2 skips",
+    "Ring 8 of 12 Mob Rule 0 skips",
+  )
+  expect unfinished(tab) == [tour_stop, daily, easy]
+  step_through(tab, "o")
+  expect unfinished(tab) == [easy, tour_stop, daily]
+
+  tab.click("Rings")
+  tab.click(css(".unfinished b", text: "The Ring of the Day"))
+  expect tab.address() == "/?ring=day-2027-01-09"
+    and skips(tab) == "2"
+    and tab.is_visible(picked_up)
+  expect unfinished(tab) == [easy, tour_stop, daily]
+}
+
+test "choosing the ring that's already open takes up another tab's later game of it" {
+  tab = open_paused("tour-1")
+  step_through(tab, each("o", "-", "-o"))
+  other = open_paused("tour-1")
+  other.click("Restart")
+  step_through(other, "---")
+  tab.click("Rings")
+  tab.click(css(".unfinished"))
+  expect skips(tab) == "3" and tab.is_visible(picked_up)
 }

@@ -105,6 +105,9 @@ pub fn open(chosen: Ticket) {
   pick_up()
 }
 
+// Whether another tab has kept a game of this ring that isn't the one on this screen.
+pub fn is_overtaken() -> Bool { shelf.find(@ticket) is some(found) and @last_kept != found }
+
 // Only a change is saved, so a tab that has only watched leaves another tab's game alone.
 fn keep() {
   latest = Bookmark.of(@current, @pencil)

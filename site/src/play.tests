@@ -2,7 +2,7 @@
 import test_tabs { BrowserTab, css, open_tab, role, wait }
 import ./helpers {
   is_shaded, is_won, next_card, notices, open_paused, pick, picked_up, ride, skips, step_through,
-  text_of, title, values, wait_for_visits,
+  text_of, title, unfinished, values, wait_for_visits,
 }
 
 with test_tabs
@@ -62,7 +62,7 @@ test "a game that has only been watched isn't kept" {
   tab.reload()
   expect values(tab) == "TFTFT" and next_card(tab) == "Red" and notices(tab) == 0
   wait_for_visits(tab, 1)
-  expect tab.stored_keys(:local) == []
+  expect tab.stored_keys(:local) == [] and unfinished(tab) == []
 }
 
 test "the running lamp's visits are kept, and the game comes back with the shade up" {
@@ -89,6 +89,8 @@ test "each ring keeps its own game, through Back and Forward" {
   expect guesses(tab) == []
   tab.forward()
   expect title(tab) == "A Small Quarrel" and text_of(tab, "#red .guess") == "ends false?"
+  expect unfinished(tab)
+    == ["Ring 1 of 12 A Small Quarrel 0 skips", "Ring 6 of 12 Pointing Fingers 1 skip"]
 }
 
 test "Next ring, and an address that names no ring, pick up a kept game too" {
@@ -115,6 +117,7 @@ test "a win ends the kept game, guesses and all" {
   tab.reload()
   expect values(tab) == "TFTFT" and next_card(tab) == "Red" and not is_won(tab)
   expect guesses(tab) == [] and text_of(tab, "#best") == "3" and notices(tab) == 0
+  expect unfinished(tab) == []
 }
 
 test "taking back the last skip, hint or guess ends the kept game" {

@@ -3,7 +3,15 @@
 import ./bookmark { Bookmark }
 import ./ticket { Ticket }
 
+const max_games = 20
+
 const key_prefix = "liars-carousel.game."
+
+// This has the rings' codes, with the most recently changed first. It only puts the games in order,
+// so none is lost if it's damaged, or if two tabs write it at once.
+const order_key = "liars-carousel.game-order"
+
+pub data Listing { key ticket: Ticket, skips: Size }
 
 fn key_of(ticket: Ticket) -> Text { "{key_prefix}{ticket.code()}" }
 
@@ -14,6 +22,24 @@ pub fn find(ticket: Ticket) -> Bookmark? {
   Bookmark.parse(try Storage.get(:local, key_of(ticket)), ticket.code())
 }
 
+// The games that can be read, with the most recently changed first.
+pub fn listings() -> List<Listing> {
+  tickets().filter_map(ticket => Listing { ticket, skips: (try find(ticket)).skips() })
+}
+
+fn tickets() -> List<Ticket> {
+  order = Storage.get(:local, order_key) else ""
+  codes = order.split(' ').list()
+
+  // A game that isn't in the order was saved too lately to be.
+  Storage.keys(:local).filter_map(ticket_at).sorted_by(ticket => codes.find(ticket.code()) else -1)
+}
+
+fn ticket_at(key: Str) -> Ticket? {
+  ticket = try Ticket.parse(try key.strip_prefix(key_prefix))
+  if key_of(ticket) == key { ticket } else { none }
+}
+
 // Gives false if storage is full.
 pub fn put(ticket: Ticket, bookmark: Bookmark) -> Bool {
   if not Storage.set(:local, key_of(ticket), bookmark.write(ticket.code())) {
@@ -22,7 +48,22 @@ pub fn put(ticket: Ticket, bookmark: Bookmark) -> Bool {
     return false
   }
 
+  in_order = [ticket] + tickets().filter(other => other != ticket)
+  order = in_order.map(it => it.code()).join(" ")
+  if Storage.get(:local, order_key) != order {
+    _ = Storage.set(:local, order_key, order)
+    if in_order.size > max_games { push_out_oldest(in_order) }
+  }
+
   true
+}
+
+// A damaged game doesn't count, so it can't cost a sound one its place.
+fn push_out_oldest(in_order: [Ticket]) {
+  var count = 0
+  for ticket in in_order {
+    if count == max_games { remove(ticket) } else if find(ticket) is not none { count += 1 }
+  }
 }
 
 pub fn remove(ticket: Ticket) { _ = Storage.set(:local, key_of(ticket), none) }

@@ -1,7 +1,8 @@
-// Kept games among tabs, damage and a full store.
-import test_tabs { css, open_blank_tab, open_tab, wait }
+// Kept games among tabs, their limit, damage and a full store.
+import test_tabs { BrowserTab, css, open_blank_tab, open_tab, wait }
 import ./helpers {
-  is_won, next_card, notices, open_paused, picked_up, skips, step_through, text_of, values,
+  is_won, next_card, notices, open_paused, picked_up, skips, step_through, text_of, unfinished,
+  values,
 }
 import ./pencil { Pencil }
 
@@ -120,4 +121,58 @@ test "scores and a pace that were saved before games were kept still open" {
   step_through(tab, "-")
   tab.reload()
   expect text_of(tab, "#best") == "2" and tab.texts(css(".pace [aria-pressed=true]")) == ["Brisk"]
+}
+
+fn skip_once(tab: BrowserTab, seed: Int) {
+  tab.visit("/?ring=easy-{seed}")
+  tab.click("Skip")
+}
+
+fn listed(seeds: [Int]) -> List<Text> { seeds.map(seed => "No. {seed} Easy Deal 1 skip") }
+
+fn count_down(from: Int, to: Int) -> List<Int> { List.filled_by(from - to + 1, i => from - i) }
+
+test "a 21st game pushes out the oldest" {
+  set_time_limit(120s)
+  tab = open_blank_tab()
+  for seed in 1..=21 { skip_once(tab, seed) }
+
+  expect unfinished(tab) == listed(count_down(21, 2))
+  tab.visit("/?ring=easy-2")
+  expect skips(tab) == "1"
+  tab.visit("/?ring=easy-1")
+  expect skips(tab) == "0" and notices(tab) == 0
+}
+
+test "the oldest goes by its latest change, and a damaged or refused game pushes out none" {
+  set_time_limit(120s)
+  tab = open_blank_tab()
+  for seed in 1..=20 { skip_once(tab, seed) }
+
+  tab.visit("/?ring=easy-1")
+  tab.click(css("#red button"))
+  tab.store(:local, key_of(:dealt(:easy, 20)), "?")
+  skip_once(tab, 21)
+  expect unfinished(tab) == listed([21, 1] + count_down(19, 2))
+
+  tab.set_storage_full(true)
+  skip_once(tab, 22)
+  expect unfinished(tab) == listed([21, 1] + count_down(19, 2))
+
+  tab.set_storage_full(false)
+  skip_once(tab, 23)
+  expect unfinished(tab) == listed([23, 21, 1] + count_down(19, 3))
+  tab.visit("/?ring=easy-20")
+  expect tab.is_visible(damaged)
+}
+
+test "no game is lost with the order of the games, or to a stray key" {
+  tab = open_blank_tab()
+  for seed in [1, 2] { skip_once(tab, seed) }
+
+  tab.store(:local, order_key, each(none, some("[?")))
+  for stray in ["easy-01", "nowhere"] { tab.store(:local, "{key_prefix}{stray}", "?") }
+
+  skip_once(tab, 3)
+  expect unfinished(tab) == listed([3, 1, 2])
 }

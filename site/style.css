@@ -52,6 +52,11 @@ h2, h3 { font-family: var(--font-heading) }
 .name { color: var(--bright); font-weight: 700 }
 .true .name { color: var(--deep) }
 
+/* At the bottom of a phone's screen, a notice would cover the buttons. */
+@media (orientation: portrait), (height < 28rem) {
+  .toasts { --toasts-inset: 0.5rem 0.75rem auto auto }
+}
+
 @media (prefers-reduced-motion: reduce) {
   *, ::before, ::after { animation: none !important; transition: none !important }
 }

@@ -112,3 +112,16 @@ test "on a screen of any shape, the whole ring can be watched while the shade bu
 
   expect misfits == []
 }
+
+test "the notice on coming back covers neither Run nor the shade button" {
+  set_time_limit(120s)
+  tab = open_tab("/?ring=tour-6")
+  tab.click("Skip")
+  for (width, height) in [(320, 448), (320, 568), (390, 700), (568, 320), (800, 380), (1366, 700)] {
+    tab.resize(width, height)
+    tab.reload()
+    wait(1s)
+    notice = tab.bounding_box(css(".toast"))
+    expect ["Run", shade_button].all(button => not notice.overlaps(tab.bounding_box(button)))
+  }
+}

@@ -138,7 +138,17 @@ fn pick_up() {
   }
 }
 
-task pick_up_first_ring { pick_up() }
+task pick_up_on_arrival {
+  pick_up()
+
+  // Back and Forward can bring the whole page out of the browser's cache, with its lamp running and
+  // a game that has been played on since.
+  loop {
+    await Window.wait_for(["pagehide"])
+    await Window.wait_for(["pageshow"])
+    if @last_kept is not none or shelf.has(@ticket) { open(@ticket) }
+  }
+}
 
 task circle {
   run while not @is_won and not @is_paused and overlay.shown is none

@@ -71,7 +71,15 @@ class Tab:
     def visit(self, address):
         self.run("window.isLeft = true")
         self.send("Page.navigate", url=self.origin + address)
-        self.wait_until("!window.isLeft && document.querySelector('.seat')")
+        self.wait_until("!window.isLeft && document.readyState == 'complete'")
+        self.wait_until("document.querySelector('.seat')")
+
+    def text(self, selector):
+        return self.run(f"document.querySelector('{selector}').textContent")
+
+    def click(self, label):
+        buttons = "[...document.querySelectorAll('button')]"
+        self.run(f"{buttons}.find(button => button.textContent == '{label}').click()")
 
 
 def find_chromium():

@@ -3,7 +3,7 @@
 // drawing against one another.
 import random
 import test_tabs { BrowserTab, css, open_tab, wait }
-import ./helpers { is_won, next_card, skips, step_through, text_of, title }
+import ./helpers { is_won, next_card, pick, skips, step_through, text_of, title, unfinished }
 import ./puzzle { Puzzle }
 import ./ring { Position }
 import ./statement { Truths }
@@ -207,4 +207,66 @@ test "through any mix of moves, undoing, hints and restarts, the page keeps the 
   expect text_of(tab, "#best") == "{winning_skips.min() else panic("no game was won")}"
   tab.click("Rings")
   expect some(tab.count(css(".stub .earned"))) == winning_stars.max()
+}
+
+fn leave_and_return(tab: BrowserTab, way: Int) {
+  (address, name) = (tab.address(), title(tab))
+  if way == 0 { return tab.reload() }
+
+  // Something is kept on the other ring too.
+  pick(tab, "Mob Rule")
+  tab.press("h")
+  match way {
+    1 => tab.back()
+    2 => tab.visit(address)
+    else => pick(tab, name)
+  }
+}
+
+test "wherever a game is left, it comes back as the referee has it, or afresh if it's not unfinished" {
+  set_time_limit(120s)
+  (number, par) = each((1, 1), (3, 2), (4, 2))
+  puzzle = tour.stop(number).puzzle()
+  tab = open_tab("/?ring=tour-{number}")
+  var rng = random.new(number), account = Account { now: look(tab) }
+  var red_clicks = 0, returns = 0, wins = 0
+  keys: List<Text> = ["l", "l", "l", "s", "b", "u", "h", "r", "pencil"]
+  for _ in 0..120 {
+    is_steering = not is_won(tab) and rng.chance(0.5)
+    key = if is_steering { account.best_key(puzzle) } else { keys[rng.below(keys.size)] }
+    if key == "pencil" {
+      tab.click(css("#red button"))
+      red_clicks = (red_clicks + 1) % 3
+    } else {
+      tab.press(key)
+      account.press(key)
+    }
+
+    if is_won(tab) {
+      expect tab.count(css(".award .earned")) == account.stars(par)
+      wins += 1
+    }
+
+    if rng.chance(0.3) {
+      is_unfinished = not account.now.is_settled()
+        and (account.skips() > 0 or account.was_hinted or red_clicks > 0)
+      expect unfinished(tab).any(listed => listed.contains(title(tab))) == is_unfinished
+
+      left = tab.texts(css(".guess, #hint, #best, .ledger"))
+      leave_and_return(tab, rng.below(4))
+      if is_unfinished {
+        expect tab.texts(css(".guess, #hint, #best, .ledger")) == left and tab.is_visible("Run")
+        returns += 1
+      } else {
+        account.press("r")
+        red_clicks = 0
+      }
+    }
+
+    expect look(tab) == account.now and skips(tab) == "{account.skips()}"
+    expect tab.count(css(".guess")) == min(red_clicks, 1)
+    expect is_won(tab) or next_card(tab) == account.now.names[account.next_seat()]
+  }
+
+  expect returns >= 10 and wins >= 1
 }

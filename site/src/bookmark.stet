@@ -60,3 +60,27 @@ pub fn Bookmark.parse(text: Str, code: Str) -> Bookmark? {
 }
 
 fn checksum(code: Str, body: Str) -> u32 { crc.crc32(crc.crc32(0, code), body) }
+
+pub proof fn text_reads_back(bookmark: Bookmark, code: Str) {
+  claim Bookmark.parse(bookmark.write(code), code) == bookmark
+}
+
+// Every unfinished game comes back from its bookmark, and is the one that was left.
+pub proof fn comes_back_as_left(left: Game, pencil: Pencil) {
+  require pencil.is_for(left.ring())
+  claim if Bookmark.of(left, pencil) is some(bookmark) {
+    bookmark.game(left.puzzle) == left and bookmark.pencil == pencil
+  }
+
+  if not left.is_won() { game.replays_exactly(left) }
+}
+
+// Leaving never gives back a skip or a hint, whether the game comes back or the ring opens afresh.
+pub proof fn leaving_gives_nothing_back(left: Game, pencil: Pencil) {
+  require pencil.is_for(left.ring()) and not left.is_won()
+
+  spec back = Bookmark.of(left, pencil)?.game(left.puzzle) else Game(left.puzzle)
+  claim back.skips() == left.skips() and back.was_hinted() == left.was_hinted()
+
+  comes_back_as_left(left, pencil)
+}

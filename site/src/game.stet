@@ -33,7 +33,7 @@ pub fn Game.new(take puzzle: Puzzle) -> Game {
 }
 
 // The game that these visits make. Gives none if any of them wins it.
-pub fn Game.replay(take puzzle: Puzzle, beams: [Beam], hint: Hint) -> Game? {
+pub fn Game.replay(puzzle: Puzzle, beams: [Beam], hint: Hint) -> Game? {
   claim if result is some(game) {
     game.puzzle == puzzle
       and game.turns.map(turn => turn.beam) == beams
@@ -41,14 +41,44 @@ pub fn Game.replay(take puzzle: Puzzle, beams: [Beam], hint: Hint) -> Game? {
       and not game.is_won()
   }
 
+  claim if result is none {
+    any n in 0..=beams.size {
+      puzzle.ring.is_settled(played(puzzle.ring, puzzle.start, beams[..n]).truths)
+    }
+  }
+
   var game = Game(puzzle)
-  for beam in beams {
+  for at, beam in beams {
+    invariant game.puzzle == puzzle and not game.is_won()
+    invariant game.turns.map(turn => turn.beam) == beams[..at]
+
     game.visit(beam)
     if game.is_won() { return none }
   }
 
   game.hint = hint
   game
+}
+
+// A game's own visits make that same game again, down to what the cards showed at each one.
+pub proof fn replays_exactly(game: Game) {
+  require not game.is_won()
+  claim Game.replay(game.puzzle, game.turns.map(turn => turn.beam), game.hint) == game
+
+  // No earlier part of the game was a win, so the replay gets to the end.
+  spec beams = game.turns.map(turn => turn.beam)
+  prove every n in 0..=beams.size { beams[..n] == game.turns[..n].map(turn => turn.beam) }
+  prove every n in 0..=beams.size {
+    not game.ring().is_settled(played(game.ring(), game.puzzle.start, beams[..n]).truths)
+  }
+
+  spec again = Game.replay(game.puzzle, beams, game.hint)
+  prove again is not none
+  if again is some(replayed) {
+    prove every n in 0..=beams.size { beams[..n] == replayed.turns[..n].map(turn => turn.beam) }
+    prove every i, turn in game.turns { replayed.turns[i] == turn }
+    prove replayed.turns == game.turns
+  }
 }
 
 pub fn Game.ring(self) -> read Ring { @puzzle.ring }

@@ -10,10 +10,18 @@ pub fn Pencil.new() -> Pencil { Pencil { guesses: Map() } }
 
 pub fn Pencil.guess(self, seat: Seat) -> Bool? { copy @guesses.get(seat) }
 
-pub fn Pencil.is_empty(self) -> Bool { @guesses.is_empty() }
+pub fn Pencil.is_empty(self) -> Bool {
+  claim result == every seat: Seat { @guess(seat) is none }
+
+  @guesses.is_empty()
+}
 
 // Whether every guess is about a card that this ring has.
-pub fn Pencil.is_for(self, ring: Ring) -> Bool { @guesses.all((seat, _) => seat < ring.size()) }
+pub fn Pencil.is_for(self, ring: Ring) -> Bool {
+  claim result == every seat: Seat { @guess(seat) is none or seat < ring.size() }
+
+  @guesses.all((seat, _) => seat < ring.size())
+}
 
 // A guess goes from true to false, and is then rubbed out.
 pub fn Pencil.cycle(edit self, seat: Seat) {

@@ -15,6 +15,15 @@ pub data Listing { key ticket: Ticket, skips: Size }
 
 fn key_of(ticket: Ticket) -> Text { "{key_prefix}{ticket.code()}" }
 
+// No game has another ring's key, or the order's.
+pub proof fn keys_are_apart(mine: Ticket, other: Ticket) {
+  claim (key_of(mine) == key_of(other)) == (mine == other)
+  claim key_of(mine) != order_key
+
+  ticket.code_reads_back(mine)
+  ticket.code_reads_back(other)
+}
+
 // This is true of a damaged game too.
 pub fn has(ticket: Ticket) -> Bool { Storage.get(:local, key_of(ticket)) is not none }
 
@@ -42,6 +51,15 @@ fn ticket_at(key: Str) -> Ticket? {
 
 // Gives false if storage is full.
 pub fn put(ticket: Ticket, bookmark: Bookmark) -> Bool {
+  // Besides this game and the order, it can only remove games, and only once this one is saved.
+  claim before Storage.set(_, key, text) {
+    key == key_of(ticket)
+      or key == order_key
+      or (text is none
+        and key.starts_with(key_prefix)
+        and Storage.set(key: key_of(ticket)) returned true)
+  }
+
   if not Storage.set(:local, key_of(ticket), bookmark.write(ticket.code())) {
     // The older copy would give back whatever skips or hint have been taken since.
     remove(ticket)
@@ -66,4 +84,8 @@ fn push_out_oldest(in_order: [Ticket]) {
   }
 }
 
-pub fn remove(ticket: Ticket) { _ = Storage.set(:local, key_of(ticket), none) }
+pub fn remove(ticket: Ticket) {
+  claim before Storage.set(_, key, _) { key == key_of(ticket) }
+
+  _ = Storage.set(:local, key_of(ticket), none)
+}

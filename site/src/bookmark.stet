@@ -42,7 +42,12 @@ pub fn Bookmark.game(self, puzzle: Puzzle) -> Game? {
 
   if not @is_worth_keeping() or not @pencil.is_for(puzzle.ring) { return none }
   if @visits.any(visit => visit != lit and visit != shaded) { return none }
-  Game.replay(puzzle, @visits.map(visit => if visit == shaded { Beam.shaded } else { :lit }), @hint)
+  beams = @visits.map(visit => if visit == shaded { Beam.shaded } else { :lit })
+  replayed = try Game.replay(puzzle, beams, @hint)
+
+  // Writing its visits down again gives the same bytes.
+  prove replayed.turns.map(turn => if turn.beam == :shaded { shaded } else { lit }) == @visits
+  replayed
 }
 
 // The text to save for the ring that has this code. Without the checksum, damage could turn it into

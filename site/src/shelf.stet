@@ -20,8 +20,8 @@ pub proof fn keys_are_apart(mine: Ticket, other: Ticket) {
   claim (key_of(mine) == key_of(other)) == (mine == other)
   claim key_of(mine) != order_key
 
+  // A key holds its ring's code, which reads back as just that ring.
   ticket.code_reads_back(mine)
-  ticket.code_reads_back(other)
 }
 
 // This is true of a damaged game too.

@@ -125,6 +125,10 @@ fn keep() {
 
 // Swaps a ring that has just opened for its kept game, if it has one.
 fn pick_up() {
+  // Coming back plays no notes, and changes no score.
+  claim never uses music_box.play
+  claim never uses records.add
+
   if shelf.find(@ticket) is some(found) and found.game(@current.puzzle) is some(resumed) {
     @current = resumed
     @pencil = found.pencil

@@ -27,7 +27,7 @@ test "the check refuses a chart with any one distance changed" {
 }
 
 // A slow and plain model, which searches forward and allows one more skip in each round.
-fn fewest_skips(ring: Ring, start: Position) -> Int? {
+pub fn fewest_skips(ring: Ring, start: Position) -> Int? {
   var seen = Set<Position>(), round: List<Position> = [start], skips = 0
   while not round.is_empty() {
     var next_round = List<Position>()

@@ -1,3 +1,5 @@
+import ./tour
+
 // Left alone, this repeats every two laps. Only seat 0 is true when it's settled.
 pub fn trio_game() -> Game {
   ring = Ring { statements: [:lying(1), :both_neighbors_right, :lying(0)] }
@@ -6,8 +8,14 @@ pub fn trio_game() -> Game {
 }
 
 // Plays a row such as "oo-o", where each dash is a skip.
-pub fn played_out(row: Str) -> Game {
-  var game = trio_game()
+pub fn played_out(row: Str) -> Game { continued(trio_game(), row) }
+
+pub fn played_on(stop: tour.Number, row: Str) -> Game {
+  continued(Game(tour.stop(stop).puzzle()), row)
+}
+
+fn continued(take start: Game, row: Str) -> Game {
+  var game = start
   for mark in row.chars {
     game.visit(if mark == '-' { :shaded } else { :lit })
   }

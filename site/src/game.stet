@@ -23,8 +23,11 @@ pub type Game {
     turn.from == played(@puzzle.ring, @puzzle.start, @turns[..i].map(earlier => earlier.beam))
       and not @puzzle.ring.is_settled(turn.from.truths)
   }
-  // Only a restart forgets a hint, and only asking counts as one.
-  claim every method except [restart, ask_for_hint] { @was_hinted() == old @was_hinted() }
+  // Only a restart forgets a hint, and only asking or a review counts as one.
+  claim every method except [restart] { @was_hinted() or not old @was_hinted() }
+  claim every method except [restart, ask_for_hint, pay_for_review] {
+    @was_hinted() == old @was_hinted()
+  }
 
 pub fn Game.new(take puzzle: Puzzle) -> Game {
   claim result.puzzle == puzzle and result.turns.is_empty() and not result.was_hinted()
@@ -131,6 +134,15 @@ pub fn Game.ask_for_hint(edit self) {
   claim identical(self, Game { ..old self, hint: :showing })
 
   @hint = :showing
+}
+
+// Before a win, a review counts as a hint, though it doesn't put one into words.
+pub fn Game.pay_for_review(edit self) {
+  claim identical(self, Game { ..old self, hint: @hint })
+  claim if @is_won() { @hint == old @hint } else { @was_hinted() }
+  claim (@hint == :showing) == (old @hint == :showing)
+
+  if not @is_won() and @hint == :unasked { @hint = :spent }
 }
 
 pub fn Game.restart(edit self) {

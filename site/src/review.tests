@@ -1,0 +1,51 @@
+import ./game { played_on, played_out }
+import ./ring { Beam }
+
+fn review_of(take played: Game) -> Review {
+  var game = played
+  Review.open(edit game)
+}
+
+test "a review opens just before the first slip, or at the start" {
+  review = review_of(played_on(6, "-oooo-oo-o-oo-o"))
+  expect review.shown() == played_on(6, "-oooo") and review.lost() == 2
+  expect review_of(played_out("-o")).shown() == played_out("")
+}
+
+test "it goes from slip to slip, and never to the one that it's already before" {
+  var review = review_of(played_out("-----"))
+  expect review.slips.map(slip => slip.moment) == [1, 2, 4]
+  expect review.previous_slip() is none and review.next_slip()?.moment == 2
+  review.go_to(3)
+  expect review.previous_slip()?.moment == 2 and review.next_slip()?.moment == 4
+  expect review.slip_at(3) is none and review.slip_at(4)?.cost == 2 and review.slip_at(5) is none
+  review.go_to(4)
+  expect review.previous_slip()?.moment == 2 and review.next_slip() is none
+}
+
+test "stepping goes through every visit, and stops at each end" (beams: List<Beam>) {
+  var game = played_on(3, "")
+  for beam in beams { game.visit(beam) }
+
+  var review = review_of(game)
+  for _ in 0..=beams.size { review.step_back() }
+
+  for turn in game.turns {
+    expect review.shown().position == turn.from
+    review.step_forward()
+  }
+
+  review.step_forward()
+  expect review.shown().turns == game.turns and not review.can_step_forward()
+}
+
+test "a review counts as a hint before a win, and is free after one" {
+  var unwon = played_out("-"), won = played_out("-o"), hinted = played_out("-")
+  hinted.ask_for_hint()
+  _ = Review.open(edit unwon)
+  _ = Review.open(edit won)
+  _ = Review.open(edit hinted)
+  expect unwon.hint == :spent and hinted.hint == :showing and won.score()?.stars == 3
+  unwon.visit(:lit)
+  expect unwon.score()?.stars == 2
+}

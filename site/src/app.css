@@ -33,5 +33,5 @@ h2 { margin: 0; font-size: 1.5rem; line-height: 1.15 }
 
 /* Where room is short, the shade button comes before the ring's title. */
 @media (orientation: portrait), (width < 42rem) {
-  .side > :global(.shade), .side > :global(.victory) { order: -1 }
+  .side > :global(.shade), .side > :global(.victory), .side > :global(.stepping) { order: -1 }
 }

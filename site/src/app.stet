@@ -10,6 +10,8 @@ import ./ledger { Ledger }
 import ./overlay
 import ./picker { Picker }
 import ./play
+import ./review_panel { ReviewPanel }
+import ./reviewing
 import ./scoreboard { Scoreboard }
 import ./shade_button { ShadeButton }
 import ./top_bar { TopBar }
@@ -20,13 +22,15 @@ const config = site.Config { base: "./" }
 view Page() {
   <main class="dark" on.keydown={keys.press(event)} on.keyup={keys.release(event)}>
     <TopBar/>
-    <div class="stage"><Carousel key={play.ticket.code()}/></div>
+    <div id="stage" class="stage"><Carousel key={play.ticket.code()}/></div>
     <div class="side">
       <div class="marquee">
         <hgroup><p>{play.ticket.series()}</p><h2>{play.ticket.title()}</h2></hgroup>
         <Scoreboard/>
       </div>
-      if play.final_score is some(score) {
+      if reviewing.review is some(review) {
+        <ReviewPanel review={review}/>
+      } else if play.final_score is some(score) {
         <Victory score={score}/>
       } else {
         <ShadeButton/>

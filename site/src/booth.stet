@@ -4,6 +4,7 @@ import widgets/toasts
 import ./dealer { Level }
 import ./play
 import ./records
+import ./reviewing
 import ./ticket { Ticket, seed_count }
 import ./tour
 
@@ -38,7 +39,7 @@ pub fn go_to(chosen: Ticket) {
     play.open(chosen)
   } else if play.is_overtaken() {
     play.open(chosen)
-  } else if play.is_won {
+  } else if play.is_won and not reviewing.is_open {
     play.restart()
   }
 }

@@ -3,6 +3,7 @@ import icons { Icon }
 import ./face { Face }
 import ./floor_plan
 import ./play
+import ./scene
 import ./sentence { Sentence }
 import ./statement { Seat }
 import ./wording { color_of, value_name }
@@ -10,8 +11,8 @@ import ./wording { color_of, value_name }
 // `examined` is the card that the pointer or the focus is on.
 pub view Card(seat: Seat, edit examined: Seat?) {
   live color = color_of(seat)
-  live is_true = play.truths.at(seat)
-  live middle = floor_plan.seat_point(seat, play.ring.size())
+  live is_true = scene.truths.at(seat)
+  live middle = floor_plan.seat_point(seat, scene.ring.size())
 
   fn leave() {
     if @examined == seat { @examined = none }
@@ -20,8 +21,8 @@ pub view Card(seat: Seat, edit examined: Seat?) {
   <li
     id={@color.name}
     class="seat color-{@color.name}"
-    class.next={play.current.position.lamp == seat and not play.is_won}
-    class.roomy={floor_plan.is_roomy(play.ring.size())}
+    class.next={scene.game.position.lamp == seat and not scene.is_settled}
+    class.roomy={floor_plan.is_roomy(scene.ring.size())}
     style.left="{50.0 + @middle.x / 10.0}%"
     style.top="{50.0 + @middle.y / 10.0}%"
     on.pointerenter={@examined = seat}
@@ -41,14 +42,14 @@ pub view Card(seat: Seat, edit examined: Seat?) {
       </span>
       <span class="portrait"><Face color={@color} is_lying={not @is_true}/></span>
       <span class="statement">
-        <Sentence pieces={wording.sentence(play.ring.statements[seat])}/>
+        <Sentence pieces={wording.sentence(scene.ring.statements[seat])}/>
       </span>
     </button>
-    <Standing agrees={play.ring.agrees(seat, play.truths)}/>
+    <Standing agrees={scene.ring.agrees(seat, scene.truths)}/>
     if play.pencil.guess(seat) is some(guess) {
-      <Guess value={guess} clashes={play.pencil.clashes(play.ring, seat)}/>
+      <Guess value={guess} clashes={play.pencil.clashes(scene.ring, seat)}/>
     }
-    if play.current.turns.last() is some(turn) and turn.from.lamp == seat {
+    if scene.game.turns.last() is some(turn) and turn.from.lamp == seat {
       <span class="visit {turn.beam.name}">
         if turn.beam == :shaded { "skipped" }
       </span>

@@ -7,3 +7,19 @@ ol { margin: 0; padding: 0; list-style: none }
 text { text-anchor: middle }
 .tally { fill: var(--paper); font: 700 62px var(--font-heading) }
 .caption { fill: #d9d2ee; font-size: 24px }
+
+/* A review turns the floor blue, and has its name in the corner that no card reaches. */
+.reviewed { --tint: #8fd3ff; --stripe: #1f4a6b; --scallop: #2c6c9c }
+
+.banner {
+  position: absolute;
+  top: 1cqw;
+  left: 2cqw;
+  max-width: 32cqw;
+  margin: 0;
+  padding: 0.3em 0.6em;
+  border-radius: 0.4em;
+  background: var(--tint);
+  color: var(--night);
+  font: 700 max(3.4cqw, 0.6rem) / 1.1 var(--font-heading);
+}

@@ -1,24 +1,36 @@
 // Everything that has both a button and a key. They share this, so they can't disagree.
 import ./play
+import ./reviewing
 import ./shade
 
-pub table Command | label: Str                        | key: Str {
-  toggle_pause    | "Pause or run the lamp"           | "p"
-  light           | "Light the next card"             | "l"
-  skip            | "Skip the next card"              | "s"
-  step_back       | "Go back one card"                | "b"
-  undo_skip       | "Undo the last skip"              | "u"
-  hint            | "Trade the third star for a hint" | "h"
-  restart         | "Restart this ring"               | "r"
+pub table Command | label: Str                          | key: Str      | is_in_review: Bool {
+  toggle_pause    | "Pause or run the lamp"             | "p"           | false
+  light           | "Light the next card"               | "l"           | false
+  skip            | "Skip the next card"                | "s"           | false
+  step_back       | "Go back one card"                  | "b"           | false
+  undo_skip       | "Undo the last skip"                | "u"           | false
+  hint            | "Trade the third star for a hint"   | "h"           | false
+  restart         | "Restart this ring"                 | "r"           | false
+  review          | "Review (a hint, until you’ve won)" | "v"           | false
+  earlier         | "Step back one visit"               | "left"        | true
+  later           | "Step forward one visit"            | "right"       | true
+  previous_slip   | "Go to the previous slip"           | "shift+left"  | true
+  next_slip       | "Go to the next slip"               | "shift+right" | true
+  close_review    | "Close the review"                  | "escape"      | true
 }
 
 pub fn is_available(command: Command) -> Bool {
+  if command.is_in_review != reviewing.is_open { return false }
   match command {
     :toggle_pause | :skip | :hint => not play.is_won
     :light => not play.is_won and not shade.is_down
     :step_back => not play.is_won and not play.current.turns.is_empty()
     :undo_skip => not play.is_won and play.skips > 0
-    :restart => true
+    :restart | :review | :close_review => true
+    :earlier => reviewing.review?.can_step_back() == true
+    :later => reviewing.review?.can_step_forward() == true
+    :previous_slip => reviewing.review?.previous_slip() is not none
+    :next_slip => reviewing.review?.next_slip() is not none
   }
 }
 
@@ -32,5 +44,11 @@ pub fn run(command: Command) {
     :undo_skip => play.undo_skip()
     :hint => play.ask_for_hint()
     :restart => play.restart()
+    :review => reviewing.open()
+    :earlier => reviewing.step_back()
+    :later => reviewing.step_forward()
+    :previous_slip => reviewing.go_to(reviewing.review?.previous_slip() else return)
+    :next_slip => reviewing.go_to(reviewing.review?.next_slip() else return)
+    :close_review => reviewing.close()
   }
 }

@@ -5,7 +5,7 @@ import ./play
 import ./settings { Pace }
 
 pub view Controls() {
-  <div class="controls">
+  <Toolbar>
     <Control command={:step_back} icon={icons.step_back} label="Back"/>
     <Control
       command={:toggle_pause}
@@ -16,7 +16,7 @@ pub view Controls() {
     <Control command={:skip} icon={icons.lightbulb_off} label="Skip"/>
     <Control command={:undo_skip} icon={icons.undo_2} label="Undo skip"/>
     <Control command={:restart} icon={icons.rotate_ccw} label="Restart"/>
-  </div>
+  </Toolbar>
   <div class="row pace">
     <span id="pace-label">"Pace"</span>
     <div class="segmented" role="group" aria-labelledby="pace-label">
@@ -32,16 +32,22 @@ pub view Controls() {
     </div>
     <Control command={:hint} icon={icons.wand_sparkles} label="Hint"/>
   </div>
+  <Control command={:review} icon={icons.history} label="Review (counts as a hint)"/>
 }
 
-view Control(command: Command, icon: icons.Drawing, label: Str) {
+// A row of equal buttons, each with its icon above its label.
+pub view Toolbar(children: view(), ...div) {<div class="controls" ...>children()</div>}
+
+pub view Control(command: Command, icon: icons.Drawing, label: Str, ...button) {
   <button
     class.primary={command == :toggle_pause and play.is_paused}
-    data-tip={command.label}
+    // In a review, a tooltip would take the Escape that's meant to close it.
+    data-tip={if not command.is_in_review { command.label }}
     data-tip-keys={command.key.upper_ascii()}
     // A button that was really disabled could lose the focus, and the release of Space with it.
     aria-disabled={not commands.is_available(command)}
     on.click={commands.run(command)}
+    ...
   >
     <Icon name={icon}/>
     {label}

@@ -36,6 +36,6 @@ pub view Help() {
       "and click a card to pencil in how you think it ends. "
       "An unfinished game is kept in this browser, so you can leave and come back to it."
     </p>
-    <shortcuts.Sheet class="keys" commands={keys.shortcut_list}/>
+    <shortcuts.Sheet class="keys" commands={keys.game_shortcuts}/>
   </Panel>
 }

@@ -1,4 +1,4 @@
-import test_tabs { BrowserTab, css, wait }
+import test_tabs { BrowserTab, css, role, wait }
 
 pub const shade_button = "Hold to shade the lamp"
 
@@ -68,3 +68,19 @@ pub fn unfinished(tab: BrowserTab) -> List<Text> {
   tab.click("Close")
   listed
 }
+
+pub fn has_stars(tab: BrowserTab, count: Int) -> Bool {
+  tab.is_visible(role(:img, "{count} of 3 stars"))
+}
+
+pub const review_early = "Review (counts as a hint)"
+
+// Plays a row on a ring, and opens its review.
+pub fn reviewed(code: Str, row: Str) -> BrowserTab {
+  tab = open_paused(code)
+  step_through(tab, row)
+  tab.press("v")
+  tab
+}
+
+pub fn totals(tab: BrowserTab) -> Text { tab.texts(css(".totals dt, .totals dd")).join(" ") }

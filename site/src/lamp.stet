@@ -1,7 +1,6 @@
 // The lamp, and the light or the shadow that it throws.
 import ./floor_plan { degrees }
-import ./play
-import ./shade
+import ./scene
 import ./wording { color_of }
 
 const cone = "M -20 -140 L -100 -430 Q 0 -454 100 -430 L 20 -140 Z"
@@ -9,7 +8,7 @@ const cone = "M -20 -140 L -100 -430 Q 0 -454 100 -430 L 20 -140 Z"
 pub view Lamp() {
   // This keeps counting up past a whole turn, so that the lamp never swings backward to get home.
   live seats_traveled =
-    F64(play.current.puzzle.start.lamp + play.current.turns.size - 1) + play.progress
+    F64(scene.game.puzzle.start.lamp + scene.game.turns.size - 1) + scene.progress
 
   <defs>
     <radialGradient id="beam" gradientUnits="userSpaceOnUse" cx="0" cy="0" r="450">
@@ -23,16 +22,15 @@ pub view Lamp() {
   </defs>
 
   // A visit happens as the lamp passes over one of these.
-  for seat in play.ring.seats() {
-    stud = floor_plan.polar(floor_plan.lamp_radius, degrees(F64(seat), play.ring.size()))
+  for seat in scene.ring.seats() {
+    stud = floor_plan.polar(floor_plan.lamp_radius, degrees(F64(seat), scene.ring.size()))
     <circle class="stud color-{color_of(seat).name}" cx={stud.x} cy={stud.y} r="9"/>
   }
   <g
     class="lamp"
-    class.paused={play.is_paused}
-    // The hood stays on until the lamp is clear of a skipped card, so that card never looks lit.
-    class.shaded={shade.is_down or play.is_over_skipped_card}
-    style.rotate="{degrees(@seats_traveled, play.ring.size())}deg"
+    class.paused={scene.is_paused}
+    class.shaded={scene.is_shaded}
+    style.rotate="{degrees(@seats_traveled, scene.ring.size())}deg"
   >
     <path class="shadow" d={cone}/>
     <path class="light" d={cone} fill="url(#beam)"/>

@@ -1,6 +1,6 @@
 // A drawing of the recent laps, in which a circle shows up as a repeating pattern.
 import ./minutes { Entry, laps_shown }
-import ./play
+import ./scene
 import ./statement { Seat }
 import ./wording { color_of, name_of, value_name }
 
@@ -11,13 +11,13 @@ const row_height = 16
 fn row_top(seat: Int) -> Int { (seat + 1) * row_height }
 
 pub view Ledger() {
-  live first_lap = minutes.first_lap(play.current)
+  live first_lap = minutes.first_lap(scene.game)
 
   fn column_left(lap: Int) -> Int { label_width + (lap - @first_lap) * column_width }
 
   <figure class="ledger">
     <svg
-      viewBox="0 0 {label_width + laps_shown * column_width} {row_top(play.ring.size())}"
+      viewBox="0 0 {label_width + laps_shown * column_width} {row_top(scene.ring.size())}"
       role="img"
       aria-label="What each card showed on the last few laps"
     >
@@ -25,15 +25,15 @@ pub view Ledger() {
       for lap in @first_lap..@first_lap + laps_shown {
         <text class="lap" x={column_left(lap) + column_width / 2} y="10">{lap + 1}</text>
       }
-      for seat in play.ring.seats() { <Row seat={seat}/> }
-      for entry in minutes.entries(play.current) {
+      for seat in scene.ring.seats() { <Row seat={seat}/> }
+      for entry in minutes.entries(scene.game) {
         <Mark entry={entry} left={column_left(entry.lap)}/>
       }
-      if not play.is_won {
+      if not scene.is_settled {
         <rect
           class="cursor"
-          x={column_left(minutes.current_lap(play.current)) + 2}
-          y={row_top(play.current.position.lamp) + 2}
+          x={column_left(minutes.current_lap(scene.game)) + 2}
+          y={row_top(scene.game.position.lamp) + 2}
           width={column_width - 4}
           height={row_height - 4}
           rx="3"
@@ -41,7 +41,7 @@ pub view Ledger() {
       }
     </svg>
     <figcaption>
-      if play.current.circle_laps() is some(laps) {
+      if scene.game.circle_laps() is some(laps) {
         <span id="circle">"Full circle! Left alone, this repeats every {laps} laps forever."</span>
       } else {
         "Solid is true, hollow is false, and a cross is a skip."

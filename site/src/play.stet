@@ -7,6 +7,8 @@ import ./music_box
 import ./overlay
 import ./pencil { Pencil }
 import ./records
+import ./review { Review }
+import ./reviewing
 import ./ring { Beam }
 import ./settings
 import ./shade
@@ -19,7 +21,7 @@ import ./tune
 const longest_frame = 100.0
 
 // The lamp sets off from clear of the last card, with most of the way to the next still to go.
-const head_start = 0.3
+pub const head_start = 0.3
 
 pub var ticket = booth.first_ticket()
 pub var current = Game(@ticket.puzzle())
@@ -38,10 +40,7 @@ pub var progress = head_start
 
 pub var is_paused = Window.matches_media("(prefers-reduced-motion: reduce)")
 
-pub live ring = @current.ring()
-pub live truths = @current.truths()
 pub live is_won = @current.is_won()
-pub live is_over_skipped_card = @progress < head_start and @current.turns.last()?.beam == :shaded
 pub live skips = @current.skips()
 pub live par = @current.puzzle.par()
 pub live final_score = @current.score()
@@ -84,7 +83,16 @@ pub fn ask_for_hint() {
   keep()
 }
 
+// A won game's lamp has stopped already, and a pause would last into the next try.
+pub fn stop_for_review() -> Review {
+  if not @is_won { @is_paused = true }
+  opened = Review.open(edit @current)
+  keep()
+  opened
+}
+
 pub fn cycle_guess(seat: Seat) {
+  if reviewing.is_open { return }
   @pencil.cycle(seat)
   keep()
 }
@@ -96,6 +104,7 @@ pub fn restart() {
 }
 
 pub fn open(chosen: Ticket) {
+  reviewing.close()
   @ticket = chosen
   @current = Game(chosen.puzzle())
   @pencil = Pencil()

@@ -1,17 +1,13 @@
 // Leaving a game, and coming back to it.
-import test_tabs { BrowserTab, css, open_tab, role, wait }
+import test_tabs { BrowserTab, css, open_tab, wait }
 import ./helpers {
-  is_shaded, is_won, next_card, notices, open_paused, pick, picked_up, ride, skips, step_through,
-  text_of, title, unfinished, values, wait_for_visits,
+  has_stars, is_shaded, is_won, next_card, notices, open_paused, pick, picked_up, ride, skips,
+  step_through, text_of, title, unfinished, values, wait_for_visits,
 }
 
 with test_tabs
 
 fn guesses(tab: BrowserTab) -> List<Text> { tab.texts(css(".guess")) }
-
-fn has_stars(tab: BrowserTab, count: Int) -> Bool {
-  tab.is_visible(role(:img, "{count} of 3 stars"))
-}
 
 test "a reload brings the game back paused, with its guesses and its earlier visits" {
   tab = open_paused("tour-6")

@@ -1,6 +1,6 @@
-.scallop { fill: #9c2c45; stroke: var(--brass); stroke-width: 2 }
+.scallop { fill: var(--scallop, #9c2c45); stroke: var(--brass); stroke-width: 2 }
 .odd .scallop { fill: #d9c39a }
-.stripe { fill: #63203f }
+.stripe { fill: var(--stripe, #63203f) }
 .odd .stripe { fill: #352552 }
 .rim { fill: none; stroke: #54371c; stroke-width: 20 }
 .bulb { fill: var(--lamplight) }

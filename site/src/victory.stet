@@ -1,5 +1,6 @@
 // What takes the place of the controls once a ring is settled.
 import ./booth
+import ./commands
 import ./play
 import ./score { Score, max_stars }
 import ./sharing
@@ -23,6 +24,7 @@ pub view Victory(score: Score) {
         "Next ring"
       </button>
       <button on.click={play.restart()}>"Play again"</button>
+      <button on.click={commands.run(:review)}>"Review"</button>
       <button on.click={sharing.copy_challenge(score)}>"Share"</button>
     </fieldset>
   </section>

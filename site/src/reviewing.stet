@@ -1,0 +1,40 @@
+// The review that's open, if there is one, and the lamp's travel in it.
+import ./play { head_start }
+import ./review { Review }
+import ./shade
+import ./slips { Slip }
+
+pub var review: Review? = none
+
+// While a review is open, the game stays just as it was, with its lamp stopped and its shade up.
+tested claim if @review is some(shown) {
+  shown.game == play.current and (play.is_paused or play.is_won) and not shade.is_down
+}
+
+pub var progress = head_start
+
+pub live is_open = @review is not none
+
+pub fn open() {
+  shade.release_all()
+  @review = play.stop_for_review()
+  @progress = head_start
+  Window.scroll_into_view("stage")
+}
+
+pub fn close() { @review = none }
+
+pub fn step_back() {
+  if edit @review is some(shown) { shown.step_back() }
+  @progress = head_start
+}
+
+pub fn step_forward() {
+  if edit @review is some(shown) { shown.step_forward() }
+  @progress = 0.0
+}
+
+pub fn go_to(slip: Slip) {
+  if edit @review is some(shown) { shown.go_to(slip.moment) }
+  @progress = head_start
+}

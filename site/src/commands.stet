@@ -47,8 +47,8 @@ pub fn run(command: Command) {
     :review => reviewing.open()
     :earlier => reviewing.step_back()
     :later => reviewing.step_forward()
-    :previous_slip => reviewing.go_to(reviewing.review?.previous_slip() else return)
-    :next_slip => reviewing.go_to(reviewing.review?.next_slip() else return)
+    :previous_slip => reviewing.go_to(reviewing.review?.previous_slip()?.moment else return)
+    :next_slip => reviewing.go_to(reviewing.review?.next_slip()?.moment else return)
     :close_review => reviewing.close()
   }
 }

@@ -84,3 +84,7 @@ pub fn reviewed(code: Str, row: Str) -> BrowserTab {
 }
 
 pub fn totals(tab: BrowserTab) -> Text { tab.texts(css(".totals dt, .totals dd")).join(" ") }
+
+pub fn slips_listed(tab: BrowserTab) -> List<Text> {
+  tab.texts(css(".slips tbody td")).chunks(4).map(cells => cells.join(" "))
+}

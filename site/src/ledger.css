@@ -9,5 +9,6 @@ text { fill: var(--haze); font-size: 10px }
 .shows-true rect { fill: var(--bright) }
 .cross { stroke: var(--paper); stroke-width: 2.4; stroke-linecap: round }
 .shows-true .cross { stroke: var(--night) }
+.slip { fill: white; stroke: var(--night); stroke-width: 2; stroke-linejoin: round; paint-order: stroke }
 figcaption { margin-top: 0.5rem; color: var(--haze); font-size: 0.8rem }
 #circle { color: var(--lamplight) }

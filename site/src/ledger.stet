@@ -1,6 +1,8 @@
 // A drawing of the recent laps, in which a circle shows up as a repeating pattern.
 import ./minutes { Entry, laps_shown }
+import ./reviewing
 import ./scene
+import ./slips { Slip }
 import ./statement { Seat }
 import ./wording { color_of, name_of, value_name }
 
@@ -12,6 +14,7 @@ fn row_top(seat: Int) -> Int { (seat + 1) * row_height }
 
 pub view Ledger() {
   live first_lap = minutes.first_lap(scene.game)
+  live first_visit = minutes.first_visit(scene.game)
 
   fn column_left(lap: Int) -> Int { label_width + (lap - @first_lap) * column_width }
 
@@ -39,9 +42,14 @@ pub view Ledger() {
           rx="3"
         />
       }
+      for slip in reviewing.review?.slips_in_sight(@first_visit) else [] {
+        <SlipMark slip={slip} left={column_left(minutes.lap_of(scene.game, slip.moment))}/>
+      }
     </svg>
     <figcaption>
-      if scene.game.circle_laps() is some(laps) {
+      if reviewing.is_open {
+        "Solid is true, hollow is false, a cross is a skip, and a flag is a slip."
+      } else if scene.game.circle_laps() is some(laps) {
         <span id="circle">"Full circle! Left alone, this repeats every {laps} laps forever."</span>
       } else {
         "Solid is true, hollow is false, and a cross is a skip."
@@ -66,4 +74,12 @@ view Mark(entry: Entry, left: Int) {
     <rect x="2" y="2" width={column_width - 4} height={row_height - 4} rx="3"/>
     if entry.beam == :shaded { <path class="cross" d="M 9 4 l 8 8 m 0 -8 l -8 8"/> }
   </g>
+}
+
+view SlipMark(slip: Slip, left: Int) {
+  <path
+    class="slip"
+    transform="translate({left} {row_top(slip.seat)})"
+    d="M 0 15 V 0 L 10 4 L 2 8 V 15 Z"
+  />
 }

@@ -1,5 +1,5 @@
 import test_tabs { BrowserTab, css, open_tab }
-import ./helpers { step_through, text_of }
+import ./helpers { reviewed, step_through, text_of }
 
 with test_tabs
 
@@ -43,4 +43,37 @@ test "a circle is pointed out when it closes, until a skip breaks it" {
   expect text_of(tab, "#circle") == "Full circle! Left alone, this repeats every 2 laps forever."
   step_through(tab, "-")
   expect tab.count(css("#circle")) == 0
+}
+
+// The column and the row of each slip's flag.
+fn flags(tab: BrowserTab) -> List<(Int, Int)> {
+  places = List.filled_by(12 * 3, i => (i / 3, i % 3)).filter(((column, row)) => {
+    tab.count(css(".slip[transform='translate({52 + 26 * column} {16 + 16 * row})']")) == 1
+  })
+
+  expect places.size == tab.count(css(".slip"))
+  places
+}
+
+test "only a review marks the slips, up to the moment shown and its next visit" {
+  tab = reviewed("tour-1", "-----")
+  expect flags(tab) == [(0, 1)] and lap_marks(tab, 0) == ["Tx", "", ""]
+  for _ in 0..2 { tab.click("Step forward") }
+
+  expect flags(tab) == [(0, 1), (0, 2)]
+  tab.click("Step forward")
+  expect flags(tab) == [(0, 1), (0, 2), (1, 1)]
+  tab.click("Close")
+  expect flags(tab) == [] and tab.count(css(".mark")) == 5
+}
+
+test "a slip's flag slides off the left with its lap" {
+  set_time_limit(120s)
+  tab = reviewed("tour-1", "o-" + "o".repeat(34))
+  for _ in 0..34 { tab.press("right") }
+
+  expect flags(tab).has((0, 1))
+  early = flags(tab)
+  tab.press("right")
+  expect flags(tab) == early.filter(it => it.0 > 0).map(it => (it.0 - 1, it.1))
 }

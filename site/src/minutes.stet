@@ -8,7 +8,7 @@ pub const laps_shown = 12
 // What a card showed after one visit. Laps count from 0.
 pub data Entry { key number: Int, lap: Int, seat: Seat, value: Bool, beam: Beam }
 
-fn lap_of(game: Game, turn_number: Int) -> Int {
+pub fn lap_of(game: Game, turn_number: Int) -> Int {
   (game.puzzle.start.lamp + turn_number) / game.ring().size()
 }
 
@@ -17,8 +17,13 @@ pub fn current_lap(game: Game) -> Int { lap_of(game, game.turns.size) }
 
 pub fn first_lap(game: Game) -> Int { max(0, current_lap(game) + 1 - laps_shown) }
 
+// The number of the earliest visit that's drawn.
+pub fn first_visit(game: Game) -> Int {
+  max(0, first_lap(game) * game.ring().size() - game.puzzle.start.lamp)
+}
+
 pub fn entries(game: Game) -> List<Entry> {
-  first = max(0, first_lap(game) * game.ring().size() - game.puzzle.start.lamp)
+  first = first_visit(game)
   List.filled_by(game.turns.size - first, i => entry(game, first + i))
 }
 

@@ -1,5 +1,8 @@
-// What the page says about a game in progress.
+// What the page says about a game, in play and in review.
 import ./game { Game }
+import ./minutes
+import ./review { Review }
+import ./slips { kind_of }
 import ./wording { Piece, value_name }
 
 // What the lamp will do to the next card, unless it's shaded.
@@ -33,4 +36,26 @@ fn next_move(game: Game) -> List<Piece> {
 
   lit = advice.wait.with_noun("more card", "more cards")
   [:words("Light {lit}, then skip "), :name(advice.seat), :words(".")]
+}
+
+// What came next, at the moment that a review shows.
+pub fn recap(review: Review) -> List<Piece> {
+  turn = review.game.turns.get(review.moment) else {
+    if review.game.is_won() { return [:words("This is where you won.")] }
+    return [:words("This is as far as you’ve played.")]
+  }
+
+  lap = minutes.lap_of(review.game, review.moment) + 1
+  verdict: Text = match review.slip_at(review.moment) {
+    some(slip) => ". That’s a {kind_of(slip.beam)}, costing {slip.cost}."
+    none => ", which cost nothing."
+  }
+
+  [
+    :words(
+      "Next, on lap {lap.with_commas()}, you {if turn.beam == :shaded { "skipped" } else { "lit" }} "
+    ),
+    :name(turn.from.lamp),
+    :words(verdict),
+  ]
 }

@@ -32,6 +32,11 @@ pub fn Review.slip_at(self, moment: Int) -> Slip? {
   if slip.moment == moment { slip } else { none }
 }
 
+// The slips from this visit on that have been made by the moment shown, or are just about to be.
+pub fn Review.slips_in_sight(self, first: Int) -> List<Slip> {
+  @slips.filter(slip => first <= slip.moment <= @moment)
+}
+
 pub fn Review.previous_slip(self) -> Slip? { @slips.last_where(slip => slip.moment < @moment) }
 
 pub fn Review.next_slip(self) -> Slip? { @slips.first_where(slip => slip.moment > @moment) }

@@ -2,7 +2,6 @@
 import ./play { head_start }
 import ./review { Review }
 import ./shade
-import ./slips { Slip }
 
 pub var review: Review? = none
 
@@ -19,7 +18,7 @@ pub fn open() {
   shade.release_all()
   @review = play.stop_for_review()
   @progress = head_start
-  Window.scroll_into_view("stage")
+  bring_ring_into_view()
 }
 
 pub fn close() { @review = none }
@@ -34,7 +33,14 @@ pub fn step_forward() {
   @progress = 0.0
 }
 
-pub fn go_to(slip: Slip) {
-  if edit @review is some(shown) { shown.go_to(slip.moment) }
+pub fn go_to(moment: Size) {
+  if edit @review is some(shown) { shown.go_to(moment) }
   @progress = head_start
+  bring_ring_into_view()
+}
+
+// On a phone, the button that was pressed may be a screen below the ring and its stepping buttons.
+fn bring_ring_into_view() {
+  Window.scroll_into_view("stepping")
+  Window.scroll_into_view("stage")
 }

@@ -13,7 +13,7 @@ test "a win over par is gone over from its first slip, and Close shows the win a
   expect tab.is_visible("Settled in 5 skips") and has_stars(tab, 2)
   wait(1s)
   tab.click("Review")
-  expect totals(tab) == "Par 3 Lost 2 Best finish 5" and text_of(tab, ".banner") == "Review"
+  expect totals(tab) == "Par 3 Slips 2 Lost 2 Best finish 5" and text_of(tab, ".banner") == "Review"
   expect values(tab) == "TTFTT" and next_card(tab) == "Red" and skips(tab) == "1"
   expect text_of(tab, ".tally") == "3/5" and tab.count(css(".mark")) == 5
   expect not is_won(tab) and tab.count(css(".confetti, .festive")) == 0

@@ -1,6 +1,5 @@
 import ./chart { fewest_skips }
 import ./game { played_on }
-import ./tour
 
 test "a skip can be wasted, and another missed, in a game that's won" {
   expect find(played_on(6, "-oooo-oo-o-oo-o")) == [

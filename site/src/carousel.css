@@ -8,8 +8,9 @@ text { text-anchor: middle }
 .tally { fill: var(--paper); font: 700 62px var(--font-heading) }
 .caption { fill: #d9d2ee; font-size: 24px }
 
-/* A review turns the floor blue, and has its name in the corner that no card reaches. */
+/* A review turns the floor blue, and the best way green. Each has its name in the corner that no card reaches. */
 .reviewed { --tint: #8fd3ff; --stripe: #1f4a6b; --scallop: #2c6c9c }
+.best-way { --tint: #b9f5d3; --stripe: #1d5a43; --scallop: #2c8a5f }
 
 .banner {
   position: absolute;
@@ -23,3 +24,5 @@ text { text-anchor: middle }
   color: var(--night);
   font: 700 max(3.4cqw, 0.6rem) / 1.1 var(--font-heading);
 }
+
+.banner small { display: block; color: inherit; font: inherit; font-size: 0.8em }

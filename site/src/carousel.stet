@@ -11,8 +11,16 @@ import ./threads { Threads }
 pub view Carousel() {
   var examined: Seat? = none
 
-  <div class="carousel" class.reviewed={reviewing.is_open}>
-    if reviewing.is_open { <p class="banner">"Review"</p> }
+  <div
+    class="carousel"
+    class.reviewed={reviewing.is_open}
+    class.best-way={reviewing.is_on_best_way}
+  >
+    if reviewing.is_on_best_way {
+      <p class="banner">"Best way, " <small>"not your game"</small></p>
+    } else if reviewing.is_open {
+      <p class="banner">"Review"</p>
+    }
     <svg viewBox="-500 -500 1000 1000" aria-hidden="true">
       <Scenery is_festive={scene.is_festive}/>
       if @examined is some(speaker) { <Threads speaker={speaker}/> }

@@ -16,6 +16,8 @@ pub table Command | label: Str                          | key: Str      | is_in_
   later           | "Step forward one visit"            | "right"       | true
   previous_slip   | "Go to the previous slip"           | "shift+left"  | true
   next_slip       | "Go to the next slip"               | "shift+right" | true
+  best_way        | "Show or leave the best way"        | "w"           | true
+  run_best_way    | "Pause or run the best way"         | "p"           | true
   close_review    | "Close the review"                  | "escape"      | true
 }
 
@@ -29,8 +31,10 @@ pub fn is_available(command: Command) -> Bool {
     :restart | :review | :close_review => true
     :earlier => reviewing.review?.can_step_back() == true
     :later => reviewing.review?.can_step_forward() == true
-    :previous_slip => reviewing.review?.previous_slip() is not none
-    :next_slip => reviewing.review?.next_slip() is not none
+    :previous_slip => not reviewing.is_on_best_way and reviewing.review?.previous_slip() is not none
+    :next_slip => not reviewing.is_on_best_way and reviewing.review?.next_slip() is not none
+    :best_way => reviewing.review?.is_at_win() == false
+    :run_best_way => reviewing.next_best_beam is not none
   }
 }
 
@@ -49,6 +53,8 @@ pub fn run(command: Command) {
     :later => reviewing.step_forward()
     :previous_slip => reviewing.go_to(reviewing.review?.previous_slip()?.moment else return)
     :next_slip => reviewing.go_to(reviewing.review?.next_slip()?.moment else return)
+    :best_way => reviewing.toggle_best_way()
+    :run_best_way => reviewing.toggle_running()
     :close_review => reviewing.close()
   }
 }

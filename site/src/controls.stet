@@ -17,6 +17,13 @@ pub view Controls() {
     <Control command={:undo_skip} icon={icons.undo_2} label="Undo skip"/>
     <Control command={:restart} icon={icons.rotate_ccw} label="Restart"/>
   </Toolbar>
+  <PaceRow>
+    <Control command={:hint} icon={icons.wand_sparkles} label="Hint"/>
+  </PaceRow>
+  <Control command={:review} icon={icons.history} label="Review (counts as a hint)"/>
+}
+
+pub view PaceRow(children: view() = view() {}) {
   <div class="row pace">
     <span id="pace-label">"Pace"</span>
     <div class="segmented" role="group" aria-labelledby="pace-label">
@@ -30,9 +37,8 @@ pub view Controls() {
         </button>
       }
     </div>
-    <Control command={:hint} icon={icons.wand_sparkles} label="Hint"/>
+    children()
   </div>
-  <Control command={:review} icon={icons.history} label="Review (counts as a hint)"/>
 }
 
 // A row of equal buttons, each with its icon above its label.

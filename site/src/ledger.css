@@ -9,6 +9,7 @@ text { fill: var(--haze); font-size: 10px }
 .shows-true rect { fill: var(--bright) }
 .cross { stroke: var(--paper); stroke-width: 2.4; stroke-linecap: round }
 .shows-true .cross { stroke: var(--night) }
+.best-way { fill: #2c8a5f }
 .slip { fill: white; stroke: var(--night); stroke-width: 2; stroke-linejoin: round; paint-order: stroke }
 figcaption { margin-top: 0.5rem; color: var(--haze); font-size: 0.8rem }
 #circle { color: var(--lamplight) }

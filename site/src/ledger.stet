@@ -47,7 +47,9 @@ pub view Ledger() {
       }
     </svg>
     <figcaption>
-      if reviewing.is_open {
+      if reviewing.is_on_best_way {
+        "The marks on green are the best way’s, and not yours."
+      } else if reviewing.is_open {
         "Solid is true, hollow is false, a cross is a skip, and a flag is a slip."
       } else if scene.game.circle_laps() is some(laps) {
         <span id="circle">"Full circle! Left alone, this repeats every {laps} laps forever."</span>
@@ -71,6 +73,9 @@ view Mark(entry: Entry, left: Int) {
     class="mark color-{color_of(entry.seat).name} shows-{value_name(entry.value)}"
     transform="translate({left} {row_top(entry.seat)})"
   >
+    if reviewing.review is some(review) and entry.number >= review.moment {
+      <path class="best-way" d="M 0 0 h {column_width} v {row_height} H 0 Z"/>
+    }
     <rect x="2" y="2" width={column_width - 4} height={row_height - 4} rx="3"/>
     if entry.beam == :shaded { <path class="cross" d="M 9 4 l 8 8 m 0 -8 l -8 8"/> }
   </g>

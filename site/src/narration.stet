@@ -40,13 +40,14 @@ fn next_move(game: Game) -> List<Piece> {
 
 // What came next, at the moment that a review shows.
 pub fn recap(review: Review) -> List<Piece> {
+  if review.is_on_best_way() { return best_way_recap(review) }
   turn = review.game.turns.get(review.moment) else {
     if review.game.is_won() { return [:words("This is where you won.")] }
     return [:words("This is as far as you’ve played.")]
   }
 
   lap = minutes.lap_of(review.game, review.moment) + 1
-  verdict: Text = match review.slip_at(review.moment) {
+  verdict: Text = match review.coming_slip() {
     some(slip) => ". That’s a {kind_of(slip.beam)}, costing {slip.cost}."
     none => ", which cost nothing."
   }
@@ -57,5 +58,19 @@ pub fn recap(review: Review) -> List<Piece> {
     ),
     :name(turn.from.lamp),
     :words(verdict),
+  ]
+}
+
+fn best_way_recap(review: Review) -> List<Piece> {
+  shown = review.shown()
+  beam = review.next_best_beam() else {
+    skips = shown.skips().with_noun("skip", "skips")
+    return [:words("The best way ends here, in {skips}. This isn’t your game.")]
+  }
+
+  [
+    :words("Next, the best way {if beam == :shaded { "skips" } else { "lights" }} "),
+    :name(shown.position.lamp),
+    :words(". This isn’t your game."),
   ]
 }

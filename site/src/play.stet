@@ -17,9 +17,6 @@ import ./statement { Seat }
 import ./ticket { Ticket }
 import ./tune
 
-// A hidden tab gets no frames, so a long gap counts as a short one.
-const longest_frame = 100.0
-
 // The lamp sets off from clear of the last card, with most of the way to the next still to go.
 pub const head_start = 0.3
 
@@ -169,7 +166,7 @@ task circle {
   var last_frame = await Window.next_frame()
   loop {
     now = await Window.next_frame()
-    @progress += min(now - last_frame, longest_frame) / settings.pace.milliseconds_per_card
+    @progress += settings.pace.travel(now - last_frame)
     last_frame = now
     if @progress >= 1.0 { visit(shade.beam) }
   }

@@ -1,5 +1,5 @@
+import ./chart { fewest_skips }
 import ./game { played_on, played_out }
-import ./ring { Beam }
 
 fn review_of(take played: Game) -> Review {
   var game = played
@@ -18,8 +18,9 @@ test "it goes from slip to slip, and never to the one that it's already before" 
   expect review.previous_slip() is none and review.next_slip()?.moment == 2
   review.go_to(3)
   expect review.previous_slip()?.moment == 2 and review.next_slip()?.moment == 4
-  expect review.slip_at(3) is none and review.slip_at(4)?.cost == 2 and review.slip_at(5) is none
+  expect review.coming_slip() is none
   review.go_to(4)
+  expect review.coming_slip()?.cost == 2
   expect review.previous_slip()?.moment == 2 and review.next_slip() is none
 }
 
@@ -48,4 +49,26 @@ test "a review counts as a hint before a win, and is free after one" {
   expect unwon.hint == :spent and hinted.hint == :showing and won.score()?.stars == 3
   unwon.visit(:lit)
   expect unwon.score()?.stars == 2
+}
+
+// A slow and plain model, which tries every row of visits that has no more skips than it's allowed.
+// Shorter rows come first, and of two as long, the one that's lit where they first differ.
+fn first_winning_row(game: Game, max_skips: Int) -> List<Beam> {
+  var rows: List<(List<Beam>, Position)> = [([], game.position)]
+  loop {
+    if rows.first_where(row => game.ring().is_settled(row.1.truths)) is some(row) { return row.0 }
+    rows = rows
+      .flat_map(row => Beam.all.map(beam => (row.0 + [beam], game.ring().visit(row.1, beam))))
+      .filter(row => row.0.count(beam => beam == :shaded) <= max_skips)
+  }
+}
+
+test "the best way has fewest skips, then fewest visits, then light first" (beams: [Beam; 12]) {
+  var game = played_on(each(1, 3, 6), "")
+  for beam in beams { game.visit(beam) }
+
+  var review = review_of(game)
+  review.go_to(game.turns.size)
+  skips = fewest_skips(game.ring(), game.position) else panic("it's a dead end")
+  expect review.best_way() == first_winning_row(game, skips)
 }

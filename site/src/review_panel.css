@@ -7,3 +7,6 @@ p { margin: 0; padding: 0.6rem 0.9rem; border-radius: var(--radius); background:
 
 /* This keeps its height as its words change, so that nothing below it moves. */
 #moment { box-sizing: content-box; min-height: 2.7em }
+
+.choices { display: flex; flex-wrap: wrap; gap: 0.3rem }
+.choices > :global(button) { flex: 1 0 auto }

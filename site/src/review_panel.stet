@@ -1,22 +1,43 @@
 // What takes the place of the controls while a review is open.
 import icons
-import ./controls { Control, Toolbar }
+import ./controls { Control, PaceRow, Toolbar }
 import ./narration
 import ./review { Review }
+import ./reviewing
 import ./sentence { Sentence }
 import ./slip_list { SlipList }
 
 pub view ReviewPanel(review: Review) {
   <Toolbar id="stepping" class="stepping" role="group" aria-label="Review">
-    <Control command={:previous_slip} icon={icons.chevrons_left} label="Previous slip"/>
+    if not review.is_on_best_way() {
+      <Control command={:previous_slip} icon={icons.chevrons_left} label="Previous slip"/>
+    }
     <Control command={:earlier} icon={icons.step_back} label="Step back"/>
     <Control command={:later} icon={icons.step_forward} label="Step forward" autofocus/>
-    <Control command={:next_slip} icon={icons.chevrons_right} label="Next slip"/>
+    if review.is_on_best_way() {
+      <Control
+        command={:run_best_way}
+        icon={if reviewing.is_running { icons.pause } else { icons.play }}
+        label={if reviewing.is_running { "Pause" } else { "Run" }}
+      />
+    } else {
+      <Control command={:next_slip} icon={icons.chevrons_right} label="Next slip"/>
+    }
     <Control command={:close_review} icon={icons.x} label="Close"/>
   </Toolbar>
-  <p id="moment" aria-live="polite">
+
+  // A running lamp changes this too often for it to be read aloud.
+  <p id="moment" aria-live={if reviewing.is_running { "off" } else { "polite" }}>
     <Sentence pieces={narration.recap(review)}/>
   </p>
+  <div class="choices">
+    <Control
+      command={:best_way}
+      icon={icons.route}
+      label={if review.is_on_best_way() { "Leave the best way" } else { "Show the best way" }}
+    />
+  </div>
+  if review.is_on_best_way() { <PaceRow/> }
   <dl class="totals">
     <div><dt>"Par"</dt><dd>{review.game.puzzle.par()}</dd></div>
     <div><dt>"Slips"</dt><dd>{review.slips.size.with_commas()}</dd></div>

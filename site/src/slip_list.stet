@@ -31,7 +31,7 @@ pub view SlipList(review: Review) {
   })
 
   live table = data_table.table(@lines, line => "{line.moment}", columns, is_paged: false)
-  live current = review.slip_at(review.moment)?.moment
+  live current = review.coming_slip()?.moment
 
   task follow {
     restart on @current

@@ -18,6 +18,7 @@ pub table Command | label: Str                          | key: Str      | is_in_
   next_slip       | "Go to the next slip"               | "shift+right" | true
   best_way        | "Show or leave the best way"        | "w"           | true
   run_best_way    | "Pause or run the best way"         | "p"           | true
+  play_from_here  | "Play from here, which is a hint"   | "f"           | true
   close_review    | "Close the review"                  | "escape"      | true
 }
 
@@ -34,6 +35,7 @@ pub fn is_available(command: Command) -> Bool {
     :previous_slip => not reviewing.is_on_best_way and reviewing.review?.previous_slip() is not none
     :next_slip => not reviewing.is_on_best_way and reviewing.review?.next_slip() is not none
     :best_way => reviewing.review?.is_at_win() == false
+    :play_from_here => reviewing.review?.can_play_from_here() == true
     :run_best_way => reviewing.next_best_beam is not none
   }
 }
@@ -55,6 +57,7 @@ pub fn run(command: Command) {
     :next_slip => reviewing.go_to(reviewing.review?.next_slip()?.moment else return)
     :best_way => reviewing.toggle_best_way()
     :run_best_way => reviewing.toggle_running()
+    :play_from_here => play.play_from(reviewing.review?.moment else return)
     :close_review => reviewing.close()
   }
 }

@@ -20,7 +20,9 @@ pub view Controls() {
   <PaceRow>
     <Control command={:hint} icon={icons.wand_sparkles} label="Hint"/>
   </PaceRow>
-  <Control command={:review} icon={icons.history} label="Review (counts as a hint)"/>
+  <div class="row">
+    <Control command={:review} icon={icons.history} label="Review (counts as a hint)"/>
+  </div>
 }
 
 pub view PaceRow(children: view() = view() {}) {

@@ -25,7 +25,7 @@ pub type Game {
   }
   // Only a restart forgets a hint, and only asking or a review counts as one.
   claim every method except [restart] { @was_hinted() or not old @was_hinted() }
-  claim every method except [restart, ask_for_hint, pay_for_review] {
+  claim every method except [restart, ask_for_hint, pay_for_review, play_from] {
     @was_hinted() == old @was_hinted()
   }
 
@@ -159,6 +159,15 @@ pub fn Game.rewind(edit self, turn_count: Size) {
   if turn_count >= @turns.size { return }
   @position = @turns[turn_count].from
   @turns.truncate(turn_count)
+}
+
+// Goes back to a moment of a review. That counts as a hint even after a win.
+pub fn Game.play_from(edit self, moment: Size) {
+  claim @puzzle == old @puzzle and @hint == :spent
+  claim @turns == (old @turns)[..min(moment, old @turns.size)]
+
+  @rewind(moment)
+  @hint = :spent
 }
 
 // Goes back to just before the latest skip, if there's been one.

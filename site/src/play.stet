@@ -88,6 +88,14 @@ pub fn stop_for_review() -> Review {
   opened
 }
 
+pub fn play_from(moment: Size) {
+  reviewing.close()
+  @is_paused = true
+  @current.play_from(moment)
+  @progress = head_start
+  keep()
+}
+
 pub fn cycle_guess(seat: Seat) {
   if reviewing.is_open { return }
   @pencil.cycle(seat)

@@ -66,8 +66,10 @@ pub fn Review.go_to(edit self, moment: Size) {
   @moment = moment
 }
 
-// There's no way to show from a won game's last moment.
+// There's nothing to show or to play from a won game's last moment.
 pub fn Review.is_at_win(self) -> Bool { @moment == @game.turns.size and @game.is_won() }
+
+pub fn Review.can_play_from_here(self) -> Bool { not @is_on_best_way() and not @is_at_win() }
 
 pub fn Review.toggle_best_way(edit self) {
   @best_way_steps = if @is_on_best_way() { none } else { 0 }

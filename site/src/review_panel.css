@@ -10,3 +10,4 @@ p { margin: 0; padding: 0.6rem 0.9rem; border-radius: var(--radius); background:
 
 .choices { display: flex; flex-wrap: wrap; gap: 0.3rem }
 .choices > :global(button) { flex: 1 0 auto }
+.choices small { flex-basis: 100%; color: var(--haze); font-size: 0.75rem; text-align: end }

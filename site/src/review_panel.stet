@@ -30,20 +30,25 @@ pub view ReviewPanel(review: Review) {
   <p id="moment" aria-live={if reviewing.is_running { "off" } else { "polite" }}>
     <Sentence pieces={narration.recap(review)}/>
   </p>
-  <div class="choices">
-    <Control
-      command={:best_way}
-      icon={icons.route}
-      label={if review.is_on_best_way() { "Leave the best way" } else { "Show the best way" }}
-    />
-  </div>
-  if review.is_on_best_way() { <PaceRow/> }
   <dl class="totals">
     <div><dt>"Par"</dt><dd>{review.game.puzzle.par()}</dd></div>
     <div><dt>"Slips"</dt><dd>{review.slips.size.with_commas()}</dd></div>
     <div><dt>"Lost"</dt><dd>{review.lost().with_commas()}</dd></div>
     <div><dt>"Best finish"</dt><dd>{review.game.best_finish().with_commas()}</dd></div>
   </dl>
+  <div class="choices">
+    <Control
+      command={:best_way}
+      icon={icons.route}
+      label={if review.is_on_best_way() { "Leave the best way" } else { "Show the best way" }}
+    />
+    if review.can_play_from_here() {
+      <Control command={:play_from_here} icon={icons.undo_2} label="Play from here"/>
+      // Before a win, the review itself has cost the third star already.
+      if review.game.is_won() { <small>"Playing from here counts as a hint."</small> }
+    }
+  </div>
+  if review.is_on_best_way() { <PaceRow/> }
   if review.slips.is_empty() {
     <p class="faultless">"There are no slips."</p>
   } else {

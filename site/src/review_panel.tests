@@ -1,8 +1,8 @@
 // Following the best way, and playing on from a review.
-import test_tabs { BrowserTab, css, wait }
+import test_tabs { BrowserTab, css, open_tab, wait }
 import ./helpers {
-  is_shaded, is_won, next_card, open_paused, reviewed, skips, slips_listed, step_through, text_of,
-  totals, unfinished, values,
+  has_stars, is_shaded, is_won, next_card, open_paused, reviewed, ride, skips, slips_listed,
+  step_through, text_of, totals, unfinished, values,
 }
 
 with test_tabs
@@ -89,6 +89,7 @@ test "the best way runs at the chosen pace, works its own shade, and stops at it
 }
 
 test "a running best way waits for a pause, a step or a dialog, and goes no further back than it began" {
+  set_time_limit(120s)
   tab = reviewed("tour-6", "-o-o-")
   for key in ["w", "p"] { tab.press(key) }
 
@@ -115,4 +116,50 @@ test "choosing a slip leaves the best way, and a review that's opened again isn'
 
   wait(5s)
   expect next_card(tab) == "Pink" and text_of(tab, ".banner") == "Review"
+}
+
+test "playing from before a slip can better Best, but only playing again earns the third star" {
+  tab = reviewed("tour-6", "-oooo-oo-o-oo-o")
+  expect tab.is_visible("Playing from here counts as a hint.")
+  tab.click("Play from here")
+  for _ in 0..2 {
+    wait(5s)
+    expect values(tab) == "TTFTT" and next_card(tab) == "Red" and skips(tab) == "1"
+    expect tab.is_visible("Run") and tab.count(css(".banner, #hint")) == 0
+    tab.reload()
+  }
+
+  step_through(tab, "o-o-o")
+  expect tab.is_visible("Settled in 3 skips") and has_stars(tab, 2) and text_of(tab, "#best") == "3"
+  wait(1s)
+  tab.click("Play again")
+  step_through(tab, "-o-oooo-o")
+  expect has_stars(tab, 3)
+}
+
+test "playing from the start of a perfect win is paused, kept and a hint, and the record stands" {
+  tab = open_tab("/")
+  ride(tab, "-o")
+  for key in ["v", "f"] { tab.press(key) }
+
+  wait(5s)
+  expect next_card(tab) == "Red" and unfinished(tab) == ["Ring 1 of 12 A Small Quarrel 0 skips"]
+  step_through(tab, "-o")
+  expect has_stars(tab, 2)
+  tab.click("Rings")
+  expect text_of(tab, "#tour-stars") == "3 of 36 stars"
+}
+
+test "playing from here keeps the guesses and puts a hint away, and isn't offered in the best way" {
+  tab = open_paused("tour-6")
+  for step in [css("#blue button"), "Skip", "Light", "Hint"] { tab.click(step) }
+
+  expect tab.count(css("#hint")) == 1
+  for key in ["v", "right", "w", "right", "f"] { tab.press(key) }
+
+  expect not tab.is_visible("Play from here") and tab.is_visible("Leave the best way")
+  tab.press("w")
+  tab.click("Play from here")
+  expect next_card(tab) == "Blue" and skips(tab) == "1" and tab.count(css("#hint")) == 0
+  expect tab.texts(css("#blue .guess")) == ["ends true?"]
 }

@@ -45,11 +45,14 @@ test "a review before a win counts as a hint, even after a reload, and shows no 
 
 test "a review after a win is free, and its last moment isn't a second win" {
   tab = reviewed("tour-1", "-o")
-  expect tab.is_disabled("Step back")
+  expect tab.is_disabled("Step back") and tab.is_visible("There are no slips.")
+  expect tab.is_visible("Play from here")
   for _ in 0..2 { tab.click("Step forward") }
 
   expect tab.is_disabled("Step forward") and values(tab) == "TFF"
   expect tab.count(css(".stars, .confetti, .festive")) == 0
+  expect not tab.is_visible("Play from here") and tab.is_disabled("Show the best way")
+  tab.press("f")
   tab.click("Close")
   expect has_stars(tab, 3) and unfinished(tab) == []
 }

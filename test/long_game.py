@@ -1,22 +1,13 @@
 #!/usr/bin/env -S python3 -B
 """With 20 games of 20,000 visits kept, one comes back, and saving a visit fits in a frame."""
-import base64
-import json
 import statistics
-import zlib
 
 from support.chromium import open_tab
+from support.kept_games import LIT, SHADED, keep
 
 VISITS = 20_000
 FRAME_MS = 1000 / 60
 CODES = ["tour-12"] + [f"easy-{seed}" for seed in range(19)]
-
-
-def kept_text(code):
-    """Watching never wins, and a skip turns no card, so this game can be played on any ring."""
-    visits = base64.b64encode(bytes([0] * (VISITS - 8) + [1] * 8)).decode()
-    body = json.dumps({"visits": visits, "hint": "spent", "pencil": {"guesses": [[0, True]]}})
-    return f"{zlib.crc32((code + body).encode())} {body}"
 
 
 def milliseconds_to_click(tab, label):
@@ -33,7 +24,8 @@ def milliseconds_to_click(tab, label):
 with open_tab() as tab:
     tab.visit("/?ring=tour-1")
     for code in CODES:
-        tab.run(f"localStorage['liars-carousel.game.{code}'] = {json.dumps(kept_text(code))}")
+        # Watching never wins, and a skip turns no card, so this game can be played on any ring.
+        keep(tab, code, [LIT] * (VISITS - 8) + [SHADED] * 8, hint="spent", guesses=[[0, True]])
 
     tab.visit("/?ring=tour-12")
     assert tab.text("#skips") == "8"

@@ -10,6 +10,7 @@ main {
 }
 
 .stage { grid-area: stage; position: sticky; top: 1rem; align-self: start }
+.stage, .side > :global(.stepping) { scroll-margin: 0.25rem }
 .side { grid-area: side; display: flex; flex-direction: column; gap: 0.75rem; min-width: 0 }
 .marquee { display: flex; align-items: center; justify-content: space-between; gap: 1rem }
 hgroup p { margin: 0; color: var(--haze); font-size: 0.75rem; letter-spacing: 0.08em; text-transform: uppercase }

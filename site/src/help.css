@@ -7,7 +7,8 @@
 .portrait { flex: 0 0 clamp(2.4rem, 10vw, 3.6rem) }
 ol { display: grid; gap: 0.6rem; padding-left: 1.3rem }
 li { margin: 0 }
-li b { color: var(--lamplight) }
+h3 { margin: 0.6rem 0 0; font-size: 1.1rem }
+li b, h3 + p b { color: var(--lamplight) }
 .keys { padding-top: 0.8rem; border-top: 1px solid var(--edge) }
 
 @media (hover: none) and (pointer: coarse) { .keys { display: none } }

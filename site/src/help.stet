@@ -37,5 +37,20 @@ pub view Help() {
       "An unfinished game is kept in this browser, so you can leave and come back to it."
     </p>
     <shortcuts.Sheet class="keys" commands={keys.game_shortcuts}/>
+    <h3>"Where was par lost?"</h3>
+    <p>
+      <b>"Review"</b>
+      " steps through your game and lists its slips. "
+      "A slip is a wasted skip or a missed one, which raised the best finish that was still in reach. "
+      <b>"Show the best way"</b>
+      " follows a perfect finish from any moment, and "
+      <b>"Play from here"</b>
+      " takes your game back to that moment."
+    </p>
+    <p class="muted">
+      "Before a win, a review counts as a hint, which rules out the third star until you restart. "
+      "After a win it’s free, but Play from here always counts as a hint."
+    </p>
+    <shortcuts.Sheet class="keys" commands={keys.review_shortcuts}/>
   </Panel>
 }

@@ -12,3 +12,11 @@ test "the help lists the keys, and the lamp waits until it's closed" with test_t
   wait_for_visits(tab, 1)
   expect tab.count(css("dialog")) == 0 and next_card(tab) == "Blue"
 }
+
+test "the help explains a review, its price and its keys" with test_tabs {
+  tab = open_tab("/")
+  tab.click(role(:button, "How to play"))
+  expect tab.has_text(css("dialog"), "Before a win, a review counts as a hint")
+  expect tab.is_visible("Review (a hint, until you’ve won)")
+    and tab.is_visible("Go to the next slip")
+}

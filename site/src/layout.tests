@@ -1,5 +1,5 @@
 import test_tabs { BoundingBox, css, open_blank_tab, open_tab, wait }
-import ./helpers { shade_button }
+import ./helpers { review_early, shade_button, step_through }
 
 with test_tabs
 
@@ -124,4 +124,35 @@ test "the notice on coming back covers neither Run nor the shade button" {
     notice = tab.bounding_box(css(".toast"))
     expect ["Run", shade_button].all(button => not notice.overlaps(tab.bounding_box(button)))
   }
+}
+
+test "a review brings the ring and its stepping buttons onto the screen together" {
+  set_time_limit(300s)
+  tab = open_blank_tab()
+  tab.set_reduced_motion(true)
+  tab.add_touch_screen()
+  tab.visit("/?ring=tour-12")
+  step_through(tab, "ooo-ooo-o")
+
+  var misfits = List<(Int, Int, Text)>()
+  for (width, height) in [(320, 448), (320, 568), (390, 700), (480, 300), (568, 320), (800, 380)] {
+    tab.resize(width, height)
+    screen = BoundingBox { x: 0.0, y: 0.0, width: F64(width), height: F64(height) }
+
+    // The page has to be scrolled to reach each of these.
+    for button in [review_early, "Show the best way", "Lap 2, Red, a missed skip, costing 2"] {
+      tab.click(button)
+      ring = tab.bounding_box(css(".carousel"))
+      steps = tab.bounding_box(css(".stepping"))
+      banner = tab.bounding_box(css(".banner"))
+      fits = is_inside(ring, screen) and is_inside(steps, screen) and not ring.overlaps(steps)
+      is_clear = not tab.bounding_boxes(css(".seat")).any(card => card.overlaps(banner))
+      is_cut = [".side", ".slips", "html"].any(part => tab.overflows_horizontally(css(part)))
+      if not fits or not is_clear or is_cut { misfits.push((width, height, button)) }
+    }
+
+    tab.click("Close")
+  }
+
+  expect misfits == []
 }

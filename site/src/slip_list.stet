@@ -10,14 +10,11 @@ import ./wording { Color, color_of }
 data Line { moment: Size, lap: Int, card: Color, kind: Text, cost: Int }
 Line is fields.Fields
 
-// This many pixels are left above the current slip, for the header and the slip before it.
-const room_above = 64.0
-
 const columns = [
-  data_table.column("lap", "Lap", sortable: false, width: 60),
-  data_table.column("card", "Card", sortable: false, width: 70),
-  data_table.column("kind", "Slip", sortable: false, width: 100),
-  data_table.column("cost", "Cost", sortable: false, width: 50),
+  data_table.column("lap", "Lap", sortable: false),
+  data_table.column("card", "Card", sortable: false),
+  data_table.column("kind", "Slip", sortable: false),
+  data_table.column("cost", "Cost", sortable: false),
 ]
 
 pub view SlipList(review: Review) {
@@ -33,13 +30,7 @@ pub view SlipList(review: Review) {
   live table = data_table.table(@lines, line => "{line.moment}", columns, is_paged: false)
   live current = review.coming_slip()?.moment
 
-  task follow {
-    restart on @current
-
-    if @current is some(moment) { Window.scroll_to_row("slips", "{moment}", -room_above) }
-  }
-
-  <data_table.Table id="slips" class="slips" table={@table} label="Slips" cards={false}>
+  <data_table.Table class="slips" table={@table} label="Slips" cards={false}>
     view cell(line, field) {
       match field {
         "lap" => {

@@ -3,7 +3,9 @@
 // drawing against one another.
 import random
 import test_tabs { BrowserTab, css, open_tab, wait }
-import ./helpers { is_won, next_card, pick, skips, step_through, text_of, title, unfinished }
+import ./helpers {
+  is_won, next_card, pick, skips, step_through, text_of, title, totals, unfinished,
+}
 import ./puzzle { Puzzle }
 import ./ring { Position }
 import ./statement { Truths }
@@ -269,4 +271,110 @@ test "wherever a game is left, it comes back as the referee has it, or afresh if
   }
 
   expect returns >= 10 and wins >= 1
+}
+
+// The best finish, by the referee's own search, which allows one more skip in each round.
+fn Account.best_finish(self) -> Int {
+  var seen = Set<(List<Bool>, Int)>(), round: List<Account> = [self], finish = @skips()
+  loop {
+    var next_round = List<Account>()
+    for first in round {
+      var trial = first
+      while not seen.has((trial.now.values, trial.next_seat())) {
+        if trial.now.is_settled() { return finish }
+        seen.add((trial.now.values, trial.next_seat()))
+        var skipped = trial
+        skipped.visit(true)
+        next_round.push(skipped)
+        trial.visit(false)
+      }
+    }
+
+    round = next_round
+    finish += 1
+  }
+}
+
+fn Account.as_of(self, moment: Int) -> Account {
+  var then = self
+  then.go_back_to(moment)
+  then
+}
+
+// Looks about in a review at random, and gives the moment at which it stops.
+fn wander(tab: BrowserTab, account: Account, par: Int, seed: Int) -> Int {
+  end = account.visits.size
+  finishes = List.filled_by(end + 1, moment => account.as_of(moment).best_finish())
+  slips = List.filled_by(end, i => i).filter(i => finishes[i + 1] > finishes[i])
+  expect totals(tab)
+    == "Par {par} Slips {slips.size} Lost {finishes[end] - par} Best finish {finishes[end]}"
+
+  var rng = random.new(seed), moment = slips.first() else 0
+  keys: List<Text> = ["left", "right", "right", "shift+left", "shift+right", "w", "s", "r", "space"]
+  for _ in 0..8 {
+    key = keys[rng.below(keys.size)]
+    tab.press(key)
+    match key {
+      "left" => moment = max(0, moment - 1)
+      "right" => moment = min(end, moment + 1)
+      "shift+left" => moment = slips.last_where(slip => slip < moment) else moment
+      "shift+right" => moment = slips.first_where(slip => slip > moment) else moment
+      "w" => {
+        while not tab.is_disabled("Step forward") { tab.press("right") }
+
+        expect look(tab).is_settled() and skips(tab) == "{finishes[moment]}" and not is_won(tab)
+        tab.press("w")
+      }
+      else => {}
+    }
+
+    expect look(tab) == account.as_of(moment).now
+      and skips(tab) == "{account.as_of(moment).skips()}"
+  }
+
+  moment
+}
+
+test "through any mix of play, reviews and playing on, the page keeps the game and its stars right" {
+  set_time_limit(300s)
+  (number, par) = each((1, 1), (3, 2), (4, 2))
+  puzzle = tour.stop(number).puzzle()
+  tab = open_tab("/?ring=tour-{number}")
+  tab.press("p")
+  var rng = random.new(number), account = Account { now: look(tab) }
+  var winning_skips = List<Int>(), reviews = 0, rewinds = 0
+  keys: List<Text> = ["l", "l", "s", "s", "b", "r", "v", "v"]
+  for _ in 0..100 {
+    is_steering = not is_won(tab) and rng.chance(0.6)
+    key = if is_steering { account.best_key(puzzle) } else { keys[rng.below(keys.size)] }
+    tab.press(key)
+    if key == "v" {
+      reviews += 1
+      if not account.now.is_settled() { account.was_hinted = true }
+      moment = wander(tab, account, par, reviews)
+      if rng.chance(0.5) and not account.as_of(moment).now.is_settled() {
+        tab.press("f")
+        account.go_back_to(moment)
+        account.was_hinted = true
+        rewinds += 1
+      } else if not account.now.is_settled() and rng.chance(0.5) {
+        tab.reload()
+      } else {
+        tab.press("escape")
+      }
+    } else {
+      account.press(key)
+    }
+
+    expect look(tab) == account.now and skips(tab) == "{account.skips()}"
+    expect is_won(tab) == account.now.is_settled() and tab.count(css("#hint")) == 0
+    if is_won(tab) {
+      expect tab.count(css(".award .earned")) == account.stars(par)
+      winning_skips.push(account.skips())
+    }
+
+    expect tab.texts(css("#best")).first() == winning_skips.min().map(best => "{best}")
+  }
+
+  expect reviews >= 5 and rewinds >= 2 and not winning_skips.is_empty()
 }

@@ -1,8 +1,8 @@
 // Kept games among tabs, their limit, damage and a full store.
 import test_tabs { BrowserTab, css, open_blank_tab, open_tab, wait }
 import ./helpers {
-  is_won, next_card, notices, open_paused, picked_up, skips, step_through, text_of, unfinished,
-  values,
+  has_stars, is_won, next_card, notices, open_paused, picked_up, skips, step_through, text_of,
+  unfinished, values,
 }
 import ./pencil { Pencil }
 
@@ -175,4 +175,31 @@ test "no game is lost with the order of the games, or to a stray key" {
 
   skip_once(tab, 3)
   expect unfinished(tab) == listed([3, 1, 2])
+}
+
+test "a review doesn't jump when another tab plays, and looking or closing saves nothing over it" {
+  looker = open_paused("tour-6")
+  step_through(looker, "-")
+  looker.press("v")
+  player = open_paused("tour-6")
+  step_through(player, "o-")
+  for key in ["right", "w", "right", "w"] { looker.press(key) }
+
+  expect skips(looker) == "1" and next_card(looker) == "Blue"
+  looker.press("escape")
+
+  // The other tab picked up a game that had been reviewed.
+  looker.reload()
+  step_through(looker, "oooo-o")
+  expect looker.is_visible("Settled in 3 skips") and has_stars(looker, 2)
+}
+
+test "a review counts as a hint even when there's no room to keep it" {
+  tab = open_paused("tour-1")
+  tab.set_storage_full(true)
+  for key in ["v", "escape"] { tab.press(key) }
+
+  expect tab.is_visible(no_room)
+  step_through(tab, "-o")
+  expect has_stars(tab, 2)
 }

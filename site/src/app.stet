@@ -10,6 +10,7 @@ import ./ledger { Ledger }
 import ./overlay
 import ./picker { Picker }
 import ./play
+import ./records
 import ./review_panel { ReviewPanel }
 import ./reviewing
 import ./scoreboard { Scoreboard }
@@ -18,6 +19,11 @@ import ./top_bar { TopBar }
 import ./victory { Victory }
 
 const config = site.Config { base: "./" }
+
+// Only the player's own moves can win. A score is recorded only at a visit to the game in play, and
+// only Light, Skip and the running lamp make one.
+claim never uses records.add except [play.visit]
+claim never uses play.visit except [play.step, play.circle]
 
 view Page() {
   <main class="dark" on.keydown={keys.press(event)} on.keyup={keys.release(event)}>

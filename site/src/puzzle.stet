@@ -77,6 +77,12 @@ pub fn Puzzle.solution(self, from: Position) -> List<Beam> {
   claim never panics
   claim @ring.is_settled(played(@ring, from, result).truths)
   claim skips_in(result) == @chart.at(from).skips
+  claim result.size == @chart.at(from).visits
+
+  // It stops as soon as the ring is settled.
+  claim every n in 0..result.size {
+    not @ring.is_settled(played(@ring, from, result[..n]).truths)
+  }
 
   // No skip along the way is wasted.
   claim every n in 0..=result.size { wastes_nothing(self, from, result[..n]) }
@@ -86,6 +92,11 @@ pub fn Puzzle.solution(self, from: Position) -> List<Beam> {
     invariant position == played(@ring, from, beams)
     invariant skips_in(beams) + @chart.at(position).skips == @chart.at(from).skips
     invariant every n in 0..=beams.size { wastes_nothing(self, from, beams[..n]) }
+    invariant beams.size + @chart.at(position).visits == @chart.at(from).visits
+    invariant every n in 0..beams.size {
+      not @ring.is_settled(played(@ring, from, beams[..n]).truths)
+    }
+
     decreases @chart.at(position).visits
 
     beam = @chart.best_beam(@ring, position)
@@ -134,6 +145,20 @@ pub proof fn nothing_beats_the_chart(puzzle: Puzzle, from: Position, beams: [Bea
 
   if beams.size > 0 {
     nothing_beats_the_chart(puzzle, from, beams[..beams.size - 1])
+  }
+}
+
+// Of the ways to win in that many skips, none has fewer visits than the chart gives.
+pub proof fn nothing_is_quicker(puzzle: Puzzle, from: Position, beams: [Beam]) {
+  require puzzle.ring.contains(from) and wastes_nothing(puzzle, from, beams)
+
+  spec end = played(puzzle.ring, from, beams)
+  claim beams.size + puzzle.chart.at(end).visits >= puzzle.chart.at(from).visits
+  claim if puzzle.ring.is_settled(end.truths) { beams.size >= puzzle.solution(from).size }
+
+  if beams.size > 0 {
+    nothing_beats_the_chart(puzzle, from, beams[..beams.size - 1])
+    nothing_is_quicker(puzzle, from, beams[..beams.size - 1])
   }
 }
 

@@ -1,5 +1,6 @@
 import ./chart { fewest_skips }
 import ./game { played_on, played_out }
+import ./ring { Position }
 
 fn review_of(take played: Game) -> Review {
   var game = played

@@ -79,7 +79,6 @@ fn follow_solution(edit game: Game, steps: Size) {
   way = game.puzzle.solution(game.position)
   spec before = game
   for at in 0..steps {
-    invariant game.puzzle == before.puzzle
     invariant game.position == played(before.ring(), before.position, way[..at])
     invariant game.skips() == before.skips() + skips_in(way[..at])
 

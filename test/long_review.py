@@ -28,6 +28,7 @@ def wait_for_current_slip(tab, label):
 
 
 with open_tab() as tab:
+    tab.send("Emulation.setDeviceMetricsOverride", width=1366, height=700, deviceScaleFactor=1, mobile=False)
     tab.visit("/?ring=tour-2")
     for code in ["tour-1", "tour-12"]:
         keep(tab, code, [SHADED] * 20_000)
@@ -43,6 +44,18 @@ with open_tab() as tab:
     totals = tab.run("[...document.querySelectorAll('.totals dd')].map(it => it.textContent)")
     assert totals == ["1", "13,333", "20,000", "20,001"]
     wait_for_current_slip(tab, "Lap 1, Blue, a wasted skip, costing 2")
+
+    # A click anywhere on a row chooses it, and Tab goes on to rows that weren't drawn at first.
+    cell = tab.run("document.querySelectorAll('.slips tbody .name')[1].getBoundingClientRect().toJSON()")
+    for kind in ["mousePressed", "mouseReleased"]:
+        tab.send("Input.dispatchMouseEvent", type=kind, x=cell["x"], y=cell["y"], button="left", clickCount=1)
+    wait_for_current_slip(tab, "Lap 1, Gold, a wasted skip, costing 1")
+    assert tab.run(f"{ROWS}.length") < 200
+    for _ in range(198):
+        tab.send("Input.dispatchKeyEvent", type="keyDown", key="Tab", windowsVirtualKeyCode=9)
+        tab.run("new Promise(requestAnimationFrame)")
+    tab.send("Input.dispatchKeyEvent", type="keyDown", key="Enter", windowsVirtualKeyCode=13, text="\r")
+    wait_for_current_slip(tab, "Lap 100, Gold, a wasted skip, costing 1")
 
     last = "Lap 6,667, Blue, a wasted skip, costing 2"
     tab.wait_until(f"(document.querySelector('.slips').scrollTop = 1e9, {ROWS}.at(-1).ariaLabel == '{last}')")

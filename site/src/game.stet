@@ -15,6 +15,8 @@ pub type Game {
   pub readonly turns: List<Turn>,
   pub readonly position: Position,
   pub readonly hint: Hint,
+  // Reviewing a win is free only for as long as that win stands.
+  pub readonly is_win_reviewed: Bool = false,
 }
   // Nothing but the lamp's visits ever turns a card.
   claim @position == played(@puzzle.ring, @puzzle.start, @turns.map(turn => turn.beam))
@@ -23,10 +25,16 @@ pub type Game {
     turn.from == played(@puzzle.ring, @puzzle.start, @turns[..i].map(earlier => earlier.beam))
       and not @puzzle.ring.is_settled(turn.from.truths)
   }
-  // Only a restart forgets a hint, and only asking or a review counts as one.
+  // Only a restart forgets a hint, and only asking or a review counts as one. A win's review counts
+  // from when that win is taken back.
   claim every method except [restart] { @was_hinted() or not old @was_hinted() }
   claim every method except [restart, ask_for_hint, pay_for_review, play_from] {
-    @was_hinted() == old @was_hinted()
+    @was_hinted() == (old @was_hinted() or (old @is_win_reviewed and not @is_won()))
+  }
+  // A win is marked as reviewed only by a review, and stays so until it's gone.
+  claim if @is_win_reviewed { @puzzle.ring.is_settled(@position.truths) }
+  claim every method except [pay_for_review] {
+    @is_win_reviewed == (old @is_win_reviewed and @is_won())
   }
 
 pub fn Game.new(take puzzle: Puzzle) -> Game {
@@ -138,11 +146,11 @@ pub fn Game.ask_for_hint(edit self) {
 
 // Before a win, a review counts as a hint, though it doesn't put one into words.
 pub fn Game.pay_for_review(edit self) {
-  claim identical(self, Game { ..old self, hint: @hint })
+  claim identical(self, Game { ..old self, hint: @hint, is_win_reviewed: old @is_won() })
   claim if @is_won() { @hint == old @hint } else { @was_hinted() }
   claim (@hint == :showing) == (old @hint == :showing)
 
-  if not @is_won() and @hint == :unasked { @hint = :spent }
+  if @is_won() { @is_win_reviewed = true } else if @hint == :unasked { @hint = :spent }
 }
 
 pub fn Game.restart(edit self) {
@@ -159,6 +167,12 @@ pub fn Game.rewind(edit self, turn_count: Size) {
   if turn_count >= @turns.size { return }
   @position = @turns[turn_count].from
   @turns.truncate(turn_count)
+
+  // The win is gone, so its review now comes before one.
+  if @is_win_reviewed {
+    @is_win_reviewed = false
+    @pay_for_review()
+  }
 }
 
 // Goes back to a moment of a review. That counts as a hint even after a win.

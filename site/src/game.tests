@@ -55,6 +55,28 @@ test "undoing goes back to just before the latest skip" {
   expect game == played_out("o")
 }
 
+test "going back from a win gives the game as it was, with no hint" {
+  var back = played_out("o-ooooo-o"), undone = played_out("o-ooooo-o")
+  expect back.is_won()
+  back.rewind(8)
+  undone.undo_skip()
+  expect back == played_out("o-ooooo-") and undone == played_out("o-ooooo")
+}
+
+test "a win's review is free until that win is taken back, and a restart forgives it" {
+  var game = played_out("-o")
+  game.pay_for_review()
+  game.rewind(2)
+  expect game.score()?.stars == 3
+
+  var restarted = copy game
+  restarted.restart()
+  expect restarted == trio_game()
+
+  game.undo_skip()
+  expect game.hint == :spent and continued(game, "-o").score()?.stars == 2
+}
+
 test "rewinding gives back the game as it was" (beams: List<Beam>, kept: u8) {
   var game = trio_game(), earlier = trio_game()
   for i, beam in beams {

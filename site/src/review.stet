@@ -16,8 +16,9 @@ pub type Review {
   claim if @best_way_steps is some(steps) { steps <= way_from(@game, @moment).size }
   // What's said to be lost is exactly the best finish less par.
   claim @slips.sum(slip => slip.cost) == @game.best_finish() - @game.puzzle.par()
-  // There's no review of a try that's still to be won and could yet earn three stars.
-  claim @game.is_won() or @game.was_hinted()
+  // There's no review of a try that's still to be won and could yet earn three stars, nor of a win
+  // that could be taken back as if it hadn't been seen.
+  claim if @game.is_won() { @game.is_win_reviewed } else { @game.was_hinted() }
   // Looking changes neither the game nor its slips.
   claim every method { @game == old @game and @slips == old @slips }
 

@@ -9,8 +9,10 @@ fn review_of(take played: Game) -> Review {
 
 test "a review opens just before the first slip, or at the start" {
   review = review_of(played_on(6, "-oooo-oo-o-oo-o"))
-  expect review.shown() == played_on(6, "-oooo") and review.lost() == 2
-  expect review_of(played_out("-o")).shown() == played_out("")
+
+  // Any moment before a reviewed win is a game that has been reviewed before winning.
+  expect review.shown() == review_of(played_on(6, "-oooo")).game and review.lost() == 2
+  expect review_of(played_out("-o")).shown() == review_of(played_out("")).game
 }
 
 test "it goes from slip to slip, and never to the one that it's already before" {

@@ -27,8 +27,8 @@ pub fn is_available(command: Command) -> Bool {
   match command {
     :toggle_pause | :skip | :hint => not play.is_won
     :light => not play.is_won and not shade.is_down
-    :step_back => not play.is_won and not play.current.turns.is_empty()
-    :undo_skip => not play.is_won and play.skips > 0
+    :step_back => not play.current.turns.is_empty()
+    :undo_skip => play.skips > 0
     :restart | :review | :close_review => true
     :earlier => reviewing.review?.can_step_back() == true
     :later => reviewing.review?.can_step_forward() == true

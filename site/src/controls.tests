@@ -1,6 +1,6 @@
 import test_tabs { css, open_blank_tab, open_tab, wait }
 import ./helpers {
-  is_shaded, is_won, next_card, ride, skips, step_through, values, wait_for_visits,
+  has_stars, is_shaded, is_won, next_card, ride, skips, step_through, values, wait_for_visits,
 }
 
 with test_tabs
@@ -79,12 +79,13 @@ test "a key that's held down skips just once" {
   expect skips(tab) == "1"
 }
 
-test "a key that's pressed just after a win doesn't undo it" {
+test "Light, Skip, Hint, Run and the shade do nothing to a won game" {
   tab = open_tab("/")
   step_through(tab, "-o")
-  for key in ["s", "b", "u", "space"] { tab.press(key) }
+  wait(each(0s, 1s))
+  for key in ["l", "s", "h", "p", "space"] { tab.press(key) }
 
-  expect is_won(tab) and skips(tab) == "1"
+  expect is_won(tab) and skips(tab) == "1" and has_stars(tab, 3)
 }
 
 test "the pace sets the time between cards, and is remembered" {

@@ -60,18 +60,23 @@ pub fn step(beam: Beam) {
   visit(beam)
 }
 
-pub fn step_back() {
-  @is_paused = true
-  @current.rewind(@current.turns.size - 1)
-  @progress = head_start
-  keep()
-}
+pub fn step_back() { go_back((edit game) => game.rewind(game.turns.size - 1)) }
 
-pub fn undo_skip() {
+pub fn undo_skip() { go_back((edit game) => game.undo_skip()) }
+
+fn go_back(take_back: fn(edit Game)) {
+  // Going back plays no notes, and a win that it takes back stays in the records.
+  claim never uses music_box.play
+  claim never uses records.add
+
+  was_hinted = @current.was_hinted()
   @is_paused = true
-  @current.undo_skip()
+  take_back(edit @current)
   @progress = head_start
   keep()
+  if @current.was_hinted() and not was_hinted {
+    toasts.show("You reviewed that win, so playing on counts as a hint.")
+  }
 }
 
 pub fn ask_for_hint() {

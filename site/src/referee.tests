@@ -128,7 +128,13 @@ test "random use leaves the page true to its rules" {
 
 // The referee's own account of a try. It keeps the table as it stood before each visit.
 data Visit { before: Table, is_skip: Bool }
-data Account { now: Table, visits: List<Visit> = [], was_hinted: Bool = false }
+
+data Account {
+  now: Table,
+  visits: List<Visit> = [],
+  was_hinted: Bool = false,
+  was_reviewed: Bool = false,
+}
 
 fn Table.is_settled(self) -> Bool {
   List.filled_by(@names.size, seat => @values[seat] == @is_so(seat)).all(it => it)
@@ -150,7 +156,7 @@ fn Account.go_back_to(edit self, visit_count: Int) {
 }
 
 fn Account.press(edit self, key: Str) {
-  if @now.is_settled() and key != "r" { return }
+  if @now.is_settled() and key is "l" | "s" | "h" { return }
   match key {
     "l" => @visit(false)
     "s" => @visit(true)
@@ -160,8 +166,12 @@ fn Account.press(edit self, key: Str) {
     else => {
       @go_back_to(0)
       @was_hinted = false
+      @was_reviewed = false
     }
   }
+
+  // Any win that's still to come will have been reviewed beforehand.
+  if @was_reviewed and not @now.is_settled() { @was_hinted = true }
 }
 
 fn Account.stars(self, par: Int) -> Int {
@@ -186,11 +196,12 @@ test "through any mix of moves, undoing, hints and restarts, the page keeps the 
   tab = open_tab("/?ring=tour-{number}")
   tab.press("p")
   var rng = random.new(each(1, 2)), account = Account { now: look(tab) }
-  var winning_skips = List<Int>(), winning_stars = List<Int>()
+  var winning_skips = List<Int>(), winning_stars = List<Int>(), wins_taken_back = 0
   keys: List<Text> = ["l", "l", "l", "s", "b", "u", "h", "r"]
   for _ in 0..150 {
     is_steering = not is_won(tab) and rng.chance(0.6)
     key = if is_steering { account.best_key(puzzle) } else { keys[rng.below(keys.size)] }
+    if is_won(tab) and key is "b" | "u" { wins_taken_back += 1 }
     tab.press(key)
     account.press(key)
 
@@ -205,6 +216,7 @@ test "through any mix of moves, undoing, hints and restarts, the page keeps the 
     }
   }
 
+  expect wins_taken_back >= 1
   tab.reload()
   expect text_of(tab, "#best") == "{winning_skips.min() else panic("no game was won")}"
   tab.click("Rings")
@@ -343,13 +355,14 @@ test "through any mix of play, reviews and playing on, the page keeps the game a
   tab.press("p")
   var rng = random.new(number), account = Account { now: look(tab) }
   var winning_skips = List<Int>(), reviews = 0, rewinds = 0
-  keys: List<Text> = ["l", "l", "s", "s", "b", "r", "v", "v"]
+  keys: List<Text> = ["l", "l", "s", "s", "b", "u", "r", "v", "v"]
   for _ in 0..100 {
     is_steering = not is_won(tab) and rng.chance(0.6)
     key = if is_steering { account.best_key(puzzle) } else { keys[rng.below(keys.size)] }
     tab.press(key)
     if key == "v" {
       reviews += 1
+      account.was_reviewed = true
       if not account.now.is_settled() { account.was_hinted = true }
       moment = wander(tab, account, par, reviews)
       if rng.chance(0.5) and not account.as_of(moment).now.is_settled() {

@@ -23,6 +23,8 @@ pub view Victory(score: Score) {
       <button class="primary" autofocus={@takes_presses} on.click={booth.go_to_next()}>
         "Next ring"
       </button>
+      <button on.click={commands.run(:step_back)}>"Back"</button>
+      <button on.click={commands.run(:undo_skip)}>"Undo skip"</button>
       <button on.click={play.restart()}>"Play again"</button>
       <button on.click={commands.run(:review)}>"Review"</button>
       <button on.click={sharing.copy_challenge(score)}>"Share"</button>

@@ -1,5 +1,8 @@
-import test_tabs { css, open_tab, role, wait }
-import ./helpers { is_won, ride, shade_button, skips, step_through, values }
+import test_tabs { BrowserTab, css, open_tab, role, wait }
+import ./helpers {
+  has_stars, is_won, next_card, notices, open_paused, ride, shade_button, skips, step_through,
+  text_of, unfinished, values, wait_for_visits,
+}
 
 with test_tabs
 
@@ -51,4 +54,165 @@ test "sharing copies the score, and a link to the same ring" {
   lines = (tab.copied() else "").lines()
   expect lines[0] == "The Liars’ Carousel, A Small Quarrel: settled in {score}"
   expect lines[1].starts_with("http") and lines[1].ends_with("/?ring=tour-1")
+}
+
+// What Rings gives all the rings together.
+fn stars_in_rings(tab: BrowserTab) -> Int {
+  tab.click("Rings")
+  count = tab.count(css(".stub .earned"))
+  tab.click("Close")
+  count
+}
+
+// Plays a winning row on a ring, and waits until the win takes presses.
+fn won(code: Str, row: Str) -> BrowserTab {
+  tab = open_paused(code)
+  step_through(tab, row)
+  wait(1s)
+  expect is_won(tab)
+  tab
+}
+
+test "Back and Undo skip wait as long as the win's other buttons" {
+  tab = open_paused("tour-1")
+  step_through(tab, "-o")
+  buttons = ["Back", "Undo skip", "Play again"]
+  wait(650ms)
+  expect buttons.all(button => tab.is_disabled(button))
+  wait(100ms)
+  expect buttons.all(button => not tab.is_disabled(button))
+}
+
+test "Back takes back the winning visit, and the win stays in the records" {
+  tab = won("tour-1", "-o")
+  expect has_stars(tab, 3) and tab.is_visible("Share") and tab.count(css(".confetti")) == 1
+  tab.click("Back")
+  expect values(tab) == "TTF" and next_card(tab) == "Blue" and text_of(tab, ".tally") == "1/3"
+  expect skips(tab) == "1" and text_of(tab, "#best") == "1" and notices(tab) == 0
+  expect tab.count(css(".stars, .confetti, .festive")) == 0 and not tab.is_visible("Share")
+  expect unfinished(tab) == ["Ring 1 of 12 A Small Quarrel 1 skip"] and stars_in_rings(tab) == 3
+
+  step_through(tab, "o")
+  expect has_stars(tab, 3) and unfinished(tab) == [] and tab.is_disabled("Back")
+}
+
+test "Undo skip reopens a win, which is kept, and can go further back to reach par" {
+  tab = won("tour-6", "-oooo-oo-o-oo-o")
+  expect tab.is_visible("Settled in 5 skips") and has_stars(tab, 2)
+  tab.click("Undo skip")
+  for _ in 0..2 {
+    expect values(tab) == "TTTTT" and next_card(tab) == "Green"
+    expect skips(tab) == "4" and text_of(tab, "#best") == "5"
+    tab.reload()
+  }
+
+  for _ in 0..3 { tab.click("Undo skip") }
+
+  expect values(tab) == "TTFTT" and next_card(tab) == "Red" and skips(tab) == "1"
+  step_through(tab, "o-o-o")
+  expect tab.is_visible("Settled in 3 skips") and has_stars(tab, 3) and text_of(tab, "#best") == "3"
+}
+
+test "a worse win after going back spoils no record" {
+  tab = open_paused("tour-1")
+  step_through(tab, "-o")
+  tab.press("b")
+  step_through(tab, "-o-o")
+  expect tab.is_visible("Settled in 3 skips") and has_stars(tab, 2)
+  expect text_of(tab, "#best") == "1" and stars_in_rings(tab) == 3
+}
+
+test "taking back a win doesn't forgive a hint" {
+  tab = open_paused("tour-1")
+  tab.click("Hint")
+  step_through(tab, "-o")
+  expect has_stars(tab, 2)
+  wait(1s)
+  tab.click("Back")
+  step_through(tab, "o")
+  expect has_stars(tab, 2) and notices(tab) == 0
+}
+
+test "a win that's undone to its start is kept only if it has a guess" {
+  tab = open_paused("tour-1")
+  step_through(tab, "-o")
+  tab.press("u")
+  expect values(tab) == "TTF" and next_card(tab) == "Red" and tab.count(css(".mark")) == 0
+  expect skips(tab) == "0" and text_of(tab, "#best") == "1" and unfinished(tab) == []
+
+  tab.click(css("#red button"))
+  step_through(tab, "-o")
+  expect is_won(tab)
+  tab.press("u")
+  expect text_of(tab, "#red .guess") == "ends true?"
+  expect unfinished(tab) == ["Ring 1 of 12 A Small Quarrel 0 skips"]
+}
+
+test "a win by the running lamp is taken back paused" {
+  (key, next) = each(("b", "Blue"), ("u", "Red"))
+  tab = open_paused("tour-1")
+  for button in ["Skip", "Run"] { tab.click(button) }
+
+  wait_for_visits(tab, 1)
+  expect is_won(tab)
+  tab.press(key)
+  wait(10s)
+  expect tab.is_visible("Run") and next_card(tab) == next
+}
+
+test "after a reload there's no win to take back" {
+  tab = won("tour-1", "-o")
+  tab.reload()
+  tab.click("Pause")
+  for key in ["b", "u"] {
+    tab.press(key)
+    expect values(tab) == "TTF" and next_card(tab) == "Red" and tab.count(css(".mark")) == 0
+    expect skips(tab) == "0" and text_of(tab, "#best") == "1"
+  }
+}
+
+test "a reviewed win that's taken back can reach par, but only playing again earns the third star" {
+  tab = won("tour-1", "o-ooooo-o")
+  for key in ["v", "w", "escape", "u"] { tab.press(key) }
+
+  expect tab.texts(css(".toast")).any(notice => notice.contains("playing on counts as a hint"))
+  expect tab.count(css("#hint")) == 0
+  for key in ["u", "b"] { tab.press(key) }
+
+  if each(true, false) { tab.reload() }
+  step_through(tab, "-o")
+  expect has_stars(tab, 2) and text_of(tab, "#best") == "1" and stars_in_rings(tab) == 2
+
+  // The review of one try isn't held against the next.
+  for key in ["v", "escape", "r", "s", "l", "b", "l"] { tab.press(key) }
+
+  expect has_stars(tab, 3)
+}
+
+test "taking back a reviewed win leaves its three stars in the records" {
+  tab = won("tour-1", "-o")
+  for key in ["v", "escape", "b", "l"] { tab.press(key) }
+
+  expect has_stars(tab, 2) and stars_in_rings(tab) == 3
+}
+
+test "a win that's taken back is the later change, and the other tab's records stand" {
+  first = won("tour-1", "----o")
+  second = won("tour-1", "-o")
+  second.press("b")
+  first.press("u")
+  wait(1s)
+  expect skips(first) == "3" and skips(second) == "1"
+  second.reload()
+  expect skips(second) == "3" and text_of(second, "#best") == "1" and stars_in_rings(second) == 3
+}
+
+test "a win can be taken back when storage is full, and its record stands" {
+  tab = won("tour-1", "-o")
+  tab.set_storage_full(true)
+  tab.click("Back")
+  expect next_card(tab) == "Blue"
+  expect tab.is_visible("There’s no room to keep this game, but you can play on.")
+  tab.reload()
+  expect skips(tab) == "0" and text_of(tab, "#best") == "1" and stars_in_rings(tab) == 3
 }

@@ -156,3 +156,69 @@ test "a review brings the ring and its stepping buttons onto the screen together
 
   expect misfits == []
 }
+
+test "on a phone, the ring and all of a win's buttons fit on the screen together" {
+  set_time_limit(300s)
+  tab = open_blank_tab()
+  tab.set_reduced_motion(true)
+  if each(true, false) { tab.add_touch_screen() }
+
+  var misfits = List<(Int, Int, Text)>()
+  for (width, height) in [(360, 640), (375, 667), (390, 700), (412, 780), (640, 360)] {
+    tab.resize(width, height)
+    screen = BoundingBox { x: 0.0, y: 0.0, width: F64(width), height: F64(height) }
+
+    // Each of these wins has its own remark.
+    for keys in ["sl", "hsl", "ssssl"] {
+      tab.visit("/?ring=tour-1")
+      for key in keys.chars { tab.press("{key}") }
+
+      wait(1s)
+      ring = tab.bounding_box(css(".carousel"))
+      buttons = tab.bounding_boxes(css(".victory button"))
+      expect buttons.size == 6
+
+      // The heading shows that the page didn't have to scroll.
+      parts = buttons + [tab.bounding_box(css("h1"))]
+      fits = parts.all(part => is_inside(part, screen) and not part.overlaps(ring))
+      is_cut = [".victory", "html"].any(part => tab.overflows_horizontally(css(part)))
+      if not fits or not is_inside(ring, screen) or is_cut { misfits.push((width, height, keys)) }
+    }
+  }
+
+  expect misfits == []
+}
+
+test "a win that's made further down a phone's page brings the ring back onto the screen" {
+  set_time_limit(120s)
+  tab = open_blank_tab()
+  tab.set_reduced_motion(true)
+  tab.add_touch_screen()
+  tab.resize(360, 640)
+  tab.visit("/?ring=tour-1")
+  tab.click("Skip")
+  tab.hover(css(".commentary"))
+  expect tab.bounding_box(css(".carousel")).y < 0.0
+  tab.click("Light")
+  wait(1s)
+  screen = BoundingBox { x: 0.0, y: 0.0, width: 360.0, height: 640.0 }
+  expect tab.bounding_boxes(css(".carousel, .victory")).count(part => is_inside(part, screen)) == 2
+}
+
+test "a second click on a win's Back or Undo skip can't take a hint or restart the ring" {
+  set_time_limit(120s)
+  tab = open_blank_tab()
+  tab.set_reduced_motion(true)
+  (width, height) = each((360, 640), (1366, 700))
+  if width == 360 { tab.add_touch_screen() }
+  tab.resize(width, height)
+  tab.visit("/?ring=tour-1")
+  for key in ["s", "l"] { tab.press(key) }
+
+  wait(1s)
+  pressed = [tab.bounding_box("Back"), tab.bounding_box("Undo skip")]
+  tab.click("Back")
+  for costly in ["Hint", "Restart", review_early] {
+    expect not pressed.any(button => button.overlaps(tab.bounding_box(costly)))
+  }
+}

@@ -15,4 +15,13 @@
 .award { font-size: 2.1rem; line-height: 1 }
 h2 { margin: 0; font-size: 1.75rem }
 p { margin: 0 0 0.5rem; color: var(--haze) }
-.row { justify-content: center; margin: 0; padding: 0; border: 0; --gap: 0.5rem }
+fieldset { display: grid; grid-template-columns: repeat(3, 1fr); gap: 0.4rem; width: 100%; margin: 0; padding: 0; border: 0 }
+button { padding-inline: 0.25rem; touch-action: manipulation }
+
+/* On a short screen, the score takes one line, to leave room for the buttons. */
+@media (orientation: portrait) and (height < 48rem), (height < 28rem) {
+  .victory { display: flex; flex-wrap: wrap; align-items: center; justify-content: center; gap: 0.3rem 0.6rem; padding: 0.6rem }
+  .award, h2 { font-size: 1.3rem; line-height: 1.15 }
+  .award { display: flex }
+  p { flex-basis: 100%; margin: 0 0 0.15rem; font-size: 0.85rem; line-height: 1.3 }
+}

@@ -11,6 +11,8 @@ pub view Victory(score: Score) {
   var takes_presses = false
 
   task wake {
+    // On a phone, the page may have been scrolled down to the controls that this replaces.
+    Window.scroll_into_view("stage")
     await sleep(700ms)
     @takes_presses = true
   }
@@ -19,12 +21,13 @@ pub view Victory(score: Score) {
     <div class="award"><StarRow count={score.stars}/></div>
     <h2>"Settled in {score.skips.with_noun("skip", "skips")}"</h2>
     <p>{remark(score, play.par)}</p>
-    <fieldset class="row" disabled={not @takes_presses}>
+    <fieldset disabled={not @takes_presses}>
+      // These come first, so that a second click can't land on the Hint that takes their place.
+      <button on.click={commands.run(:step_back)}>"Back"</button>
+      <button on.click={commands.run(:undo_skip)}>"Undo skip"</button>
       <button class="primary" autofocus={@takes_presses} on.click={booth.go_to_next()}>
         "Next ring"
       </button>
-      <button on.click={commands.run(:step_back)}>"Back"</button>
-      <button on.click={commands.run(:undo_skip)}>"Undo skip"</button>
       <button on.click={play.restart()}>"Play again"</button>
       <button on.click={commands.run(:review)}>"Review"</button>
       <button on.click={sharing.copy_challenge(score)}>"Share"</button>

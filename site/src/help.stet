@@ -36,6 +36,10 @@ pub view Help() {
       "and click a card to pencil in how you think it ends. "
       "An unfinished game is kept in this browser, so you can leave and come back to it."
     </p>
+    <p class="muted">
+      "A win can be taken back with Back or Undo skip, to try another ending. "
+      "It stays in your records, and going back isn’t a hint."
+    </p>
     <shortcuts.Sheet class="keys" commands={keys.game_shortcuts}/>
     <h3>"Where was par lost?"</h3>
     <p>
@@ -49,7 +53,8 @@ pub view Help() {
     </p>
     <p class="muted">
       "Before a win, a review counts as a hint, which rules out the third star until you restart. "
-      "After a win it’s free, but Play from here always counts as a hint."
+      "After a win it’s free, unless you then take that win back. "
+      "Play from here always counts as a hint."
     </p>
     <shortcuts.Sheet class="keys" commands={keys.review_shortcuts}/>
   </Panel>

@@ -20,3 +20,10 @@ test "the help explains a review, its price and its keys" with test_tabs {
   expect tab.is_visible("Review (a hint, until you’ve won)")
     and tab.is_visible("Go to the next slip")
 }
+
+test "the help says that a win can be taken back, and when that costs a review" with test_tabs {
+  tab = open_tab("/")
+  tab.click(role(:button, "How to play"))
+  expect tab.has_text(css("dialog"), "A win can be taken back with Back or Undo skip")
+  expect tab.has_text(css("dialog"), "After a win it’s free, unless you then take that win back.")
+}

@@ -39,3 +39,11 @@ test "a game that has only been watched, or not begun, has no slips" {
   tab = reviewed("tour-6", row)
   expect tab.is_visible("There are no slips.") and text_of(tab, "#moment") == words
 }
+
+test "the attribute that the table's opt-out fills holds only our own headings" {
+  tab = reviewed("tour-6", "-oooo-oo-o-oo-o")
+  expect tab.count(css(".slips [data-label]")) == 8
+  for heading in ["Lap", "Card", "Slip", "Cost"] {
+    expect tab.count(css(".slips td[data-label={heading}]")) == 2
+  }
+}

@@ -164,6 +164,11 @@ pub fn Game.rewind(edit self, turn_count: Size) {
   claim @puzzle == old @puzzle
   claim @turns == (old @turns)[..min(turn_count, old @turns.size)]
 
+  // The cards and the skips are just what the remaining visits made them, and any win is gone.
+  spec remaining = (old @turns)[..min(turn_count, old @turns.size)].map(turn => turn.beam)
+  claim @position == played(@ring(), @puzzle.start, remaining) and @skips() == skips_in(remaining)
+  claim if turn_count < old @turns.size { not @is_won() }
+
   if turn_count >= @turns.size { return }
   @position = @turns[turn_count].from
   @turns.truncate(turn_count)
@@ -191,11 +196,30 @@ pub fn Game.undo_skip(edit self) {
     identical(self, old self)
   } else {
     @skips() == old @skips() - 1
+      and not @is_won()
       and @turns == (old @turns)[..@turns.size]
       and (old @turns)[@turns.size] == Turn { from: @position, beam: :shaded }
   }
 
   @rewind(@turns.find_last_where(turn => turn.beam == :shaded) else return)
+}
+
+// Nobody earns three stars by reviewing a win, going back any distance, and playing on. This is
+// here for its claim, and isn't a proof function only because those can't edit a game.
+fn score_after_review(won: Game, moment: Size, beams: [Beam]) -> Score? {
+  require won.is_won() and moment < won.turns.size
+  claim result?.stars != max_stars
+
+  var game = won
+  game.pay_for_review()
+  game.rewind(moment)
+  for beam in beams {
+    invariant game.was_hinted()
+
+    game.visit(beam)
+  }
+
+  game.score()
 }
 
 // The best score that's still possible.

@@ -77,6 +77,10 @@ test "a win's review is free until that win is taken back, and a restart forgive
   expect game.hint == :spent and continued(game, "-o").score()?.stars == 2
 }
 
+test "copying the best way from a win's review reaches par, with two stars" {
+  expect score_after_review(played_out("----o"), 1, [:lit]) == Score { skips: 1, stars: 2 }
+}
+
 test "rewinding gives back the game as it was" (beams: List<Beam>, kept: u8) {
   var game = trio_game(), earlier = trio_game()
   for i, beam in beams {

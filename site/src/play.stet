@@ -64,7 +64,7 @@ pub fn step_back() { go_back((edit game) => game.rewind(game.turns.size - 1)) }
 
 pub fn undo_skip() { go_back((edit game) => game.undo_skip()) }
 
-fn go_back(take_back: fn(edit Game)) {
+fn go_back(take_back: pure fn(edit Game)) {
   // Going back plays no notes, and a win that it takes back stays in the records.
   claim never uses music_box.play
   claim never uses records.add

@@ -7,6 +7,17 @@ import ./tour
 
 data Records is Json { by_code: Map<Text, Score> = Map() }
 
+fn Records.add(edit self, code: Str, score: Score) {
+  // However a ring is won again, no ring loses its record or has it made worse.
+  claim every ring, was in old @by_code {
+    @by_code.get(ring) is some(now) and now.skips <= was.skips and now.stars >= was.stars
+  }
+
+  claim @by_code.get(code) is some(best) and best.skips <= score.skips and best.stars >= score.stars
+
+  @by_code[code] = score.best_with(@by_code.get(code) else score)
+}
+
 live saved = storage.slot("liars-carousel.records", Records {})
 
 pub live tour_stars = tour.numbers().sum(number => stars(:tour(number)))
@@ -21,5 +32,5 @@ pub fn first_unwon_stop() -> tour.Number? {
 
 pub fn add(ticket: Ticket, score: Score) {
   code = ticket.code()
-  @saved.change(it => it.by_code[code] = score.best_with(it.by_code.get(code) else score))
+  @saved.change(it => it.add(code, score))
 }

@@ -1,5 +1,6 @@
 #!/usr/bin/env -S python3 -B
-"""With 20 games of 20,000 visits kept, one comes back, and saving a visit fits in a frame."""
+"""With 20 games of 20,000 visits kept, one comes back, saving a visit fits in a frame, and a win
+can be taken back."""
 import statistics
 
 from support.chromium import open_tab
@@ -39,3 +40,13 @@ with open_tab() as tab:
 
     print(f"Rings took {milliseconds_to_click(tab, 'Rings'):.1f} ms to open")
     assert tab.run("document.querySelectorAll('.unfinished').length") == len(CODES)
+
+    # After this many skips the lamp is at Blue, whose light wins.
+    keep(tab, "tour-1", [SHADED] * (VISITS - 1))
+    tab.visit("/?ring=tour-1")
+    for label, skips in [("Back", "19999"), ("Undo skip", "19998")]:
+        tab.click("Light")
+        tab.wait_until("document.querySelector('.victory button:enabled')")
+        print(f"{label} took {milliseconds_to_click(tab, label):.1f} ms to take back a win")
+        tab.visit("/?ring=tour-1")
+        assert (tab.text("#skips"), tab.text("#best")) == (skips, "19999")

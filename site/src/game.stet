@@ -214,6 +214,7 @@ fn score_after_review(won: Game, moment: Size, beams: [Beam]) -> Score? {
   game.pay_for_review()
   game.rewind(moment)
   for beam in beams {
+    // Going back turned the review into a hint, and no visit forgets one.
     invariant game.was_hinted()
 
     game.visit(beam)

@@ -39,6 +39,11 @@ pub fn step_through(tab: BrowserTab, row: Str) {
   }
 }
 
+// Presses a row of keys, such as "slh".
+pub fn press_keys(tab: BrowserTab, keys: Str) {
+  for key in keys.chars { tab.press("{key}") }
+}
+
 pub fn text_of(tab: BrowserTab, selector: Str) -> Text { tab.texts(css(selector)).join("") }
 
 pub fn title(tab: BrowserTab) -> Text { text_of(tab, ".marquee h2") }
@@ -50,6 +55,7 @@ pub fn pick(tab: BrowserTab, name: Str) {
 }
 
 pub const picked_up = "Picked up where you left off."
+pub const taken_up = "Another tab has played this ring since, so here’s that game instead."
 
 // Opens a ring, and stops a running lamp before its first visit.
 pub fn open_paused(code: Str) -> BrowserTab {

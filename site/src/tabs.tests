@@ -1,7 +1,8 @@
 // Several tabs on one ring.
-import test_tabs { css, wait }
+import random
+import test_tabs { BrowserTab, css, wait }
 import ./helpers {
-  has_stars, is_won, next_card, notices, open_paused, press_keys, skips, taken_up, text_of,
+  has_stars, is_won, next_card, notices, open_paused, press_keys, skips, taken_up, text_of, values,
 }
 
 with test_tabs
@@ -50,4 +51,75 @@ test "a running lamp stops at another tab's game, and play goes on once that gam
   first.click("Restart")
   second.press("l")
   expect skips(second) == "2" and next_card(second) == "Green"
+}
+
+fn game_on_screen(tab: BrowserTab) -> Text {
+  laps = tab.count(css(".mark"))
+  "{values(tab)} {laps} {skips(tab)} {text_of(tab, "#hint")} {text_of(tab, "#red .guess")}"
+}
+
+// Between them, these are all the ways to change a game. Skip and Light win this ring.
+const moves: List<Text> = [
+  "l", "l", "l", "s", "s", "b", "u", "h", "r", "r", "guess", "review", "play from", "lamp",
+  "reload",
+]
+
+fn make(tab: BrowserTab, move: Str) {
+  match move {
+    "guess" => tab.click(css("#red button"))
+    "review" => for key in ["v", "escape"] { tab.press(key) }
+    "play from" => for key in ["v", "f", "escape"] { tab.press(key) }
+    "lamp" => {
+      tab.press("p")
+      wait(1600ms)
+    }
+    "reload" => tab.reload()
+    else => tab.press(move)
+  }
+
+  if tab.count(css(".controls button", text: "Pause")) == 1 { tab.press("p") }
+}
+
+test "whatever three tabs do, none replaces or drops a kept game that it hasn't shown" {
+  set_time_limit(300s)
+  tabs = [open_paused("tour-1"), open_paused("tour-1"), open_paused("tour-1")]
+  (game_key, scores_key) = ("liars-carousel.game.tour-1", "liars-carousel.records")
+  var rng = random.new(each(1, 2, 3)), at = 0, take_ups = 0, wins = 0
+
+  // What was in storage when each tab last showed the kept game, and how that game looks.
+  var shown: List<Text?> = [none, none, none], kept_screen = ""
+  for _ in 0..120 {
+    if rng.chance(0.4) { at = rng.below(tabs.size) }
+    (tab, move) = (tabs[at], moves[rng.below(moves.size)])
+    (kept, scores) = (tab.stored(:local, game_key), tab.stored(:local, scores_key))
+    (screens, was_won) = (tabs.map(game_on_screen), is_won(tab))
+    make(tab, move)
+
+    is_unseen = kept is not none and kept != shown[at]
+    if is_unseen or move == "reload" {
+      expect tab.stored(:local, game_key) == kept and tab.stored(:local, scores_key) == scores
+    }
+
+    if tab.is_visible(taken_up) or (move == "reload" and kept is not none) {
+      expect (is_unseen or move == "reload") and game_on_screen(tab) == kept_screen
+      expect notices(tab) == 1
+      shown[at] = kept
+      if move != "reload" { take_ups += 1 }
+    } else if is_unseen {
+      // Only a move that has nothing to save can be made.
+      is_watching = skips(tab) == "0" and tab.count(css("#hint, .guess")) == 0
+      expect game_on_screen(tab) == screens[at] or is_watching or (was_won and is_won(tab))
+    } else if tab.stored(:local, game_key) != kept or move == "reload" {
+      shown[at] = tab.stored(:local, game_key)
+      kept_screen = game_on_screen(tab)
+    }
+
+    if is_won(tab) { wins += 1 }
+
+    // The notices go, and no other screen jumps meanwhile.
+    wait(6s)
+    for i, other in tabs { expect i == at or game_on_screen(other) == screens[i] }
+  }
+
+  expect take_ups >= 10 and wins >= 1
 }

@@ -15,6 +15,7 @@ import ./review_panel { ReviewPanel }
 import ./reviewing
 import ./scoreboard { Scoreboard }
 import ./shade_button { ShadeButton }
+import ./shelf
 import ./top_bar { TopBar }
 import ./victory { Victory }
 
@@ -24,6 +25,11 @@ const config = site.Config { base: "./" }
 // only Light, Skip and the running lamp make one.
 claim never uses records.add except [play.visit]
 claim never uses play.visit except [play.step, play.circle]
+
+// Only these two change a ring's kept game, and each first looks for one that this tab hasn't
+// shown.
+claim never uses shelf.put except [play.keep]
+claim never uses shelf.remove except [play.keep, play.pick_up]
 
 view Page() {
   <main class="dark" on.keydown={keys.press(event)} on.keyup={keys.release(event)}>

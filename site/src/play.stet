@@ -45,10 +45,10 @@ pub live final_score = @current.score()
 fn visit(beam: Beam) {
   @current.visit(beam)
   @progress = 0.0
-  music_box.play(tune.notes(@current))
 
   // A won game gives up its room before its score needs any.
-  keep()
+  if not keep() { return }
+  music_box.play(tune.notes(@current))
   if @current.score() is some(score) { records.add(@ticket, score) }
 }
 
@@ -73,7 +73,7 @@ fn go_back(take_back: pure fn(edit Game)) {
   @is_paused = true
   take_back(edit @current)
   @progress = head_start
-  keep()
+  if not keep() { return }
   if @current.was_hinted() and not was_hinted {
     toasts.show("You reviewed that win, so playing on counts as a hint.")
   }
@@ -85,12 +85,12 @@ pub fn ask_for_hint() {
   keep()
 }
 
-// A won game's lamp has stopped already, and a pause would last into the next try.
-pub fn stop_for_review() -> Review {
+// Gives none if another tab's game has taken this one's place.
+pub fn stop_for_review() -> Review? {
+  // A won game's lamp has stopped already, and a pause would last into the next try.
   if not @is_won { @is_paused = true }
   opened = Review.open(edit @current)
-  keep()
-  opened
+  if keep() { opened } else { none }
 }
 
 pub fn play_from(moment: Size) {
@@ -124,16 +124,53 @@ pub fn open(chosen: Ticket) {
   pick_up()
 }
 
+data Kept { bookmark: Bookmark, game: Game }
+
+// This ring's kept game, if it's sound and isn't the one that this tab last kept or picked up.
+fn unseen_game() -> Kept? {
+  bookmark = try shelf.find(@ticket)
+  if @last_kept == bookmark { return none }
+  Kept { game: try bookmark.game(@current.puzzle), bookmark }
+}
+
 // Whether another tab has kept a game of this ring that isn't the one on this screen.
-pub fn is_overtaken() -> Bool { shelf.find(@ticket) is some(found) and @last_kept != found }
+pub fn is_overtaken() -> Bool { unseen_game() is not none }
 
-// Only a change is saved, so a tab that has only watched leaves another tab's game alone.
-fn keep() {
+fn take_up(kept: Kept) {
+  // Coming back plays no notes, and changes no score.
+  claim never uses music_box.play
+  claim never uses records.add
+
+  reviewing.close()
+  @current = kept.game
+  @pencil = kept.bookmark.pencil
+  @last_kept = kept.bookmark
+  @is_warned = false
+  @progress = head_start
+  @is_paused = true
+  shade.release_all()
+}
+
+// Saves the change that has just been made. If that would replace or drop another tab's game, it
+// takes up that game in place of the changed one, and gives false.
+fn keep() -> ignorable Bool {
+  claim before Storage.set(_, _, _) { last unseen_game() returned none }
+
+  // Only a change is saved, so a tab that has only watched is left alone.
   latest = Bookmark.of(@current, @pencil)
-  if latest == @last_kept { return }
-  @last_kept = latest
+  if latest == @last_kept { return true }
+  if unseen_game() is some(newer) {
+    take_up(newer)
+    toasts.show("Another tab has played this ring since, so here’s that game instead.")
+    return false
+  }
 
-  unfinished = latest else return shelf.remove(@ticket)
+  @last_kept = latest
+  if latest is some(unfinished) { save(unfinished) } else { shelf.remove(@ticket) }
+  true
+}
+
+fn save(unfinished: Bookmark) {
   is_kept = shelf.put(@ticket, unfinished)
   if not is_kept and not @is_warned {
     toasts.show("There’s no room to keep this game, but you can play on.", kind: :warning)
@@ -147,13 +184,10 @@ fn pick_up() {
   // Coming back plays no notes, and changes no score.
   claim never uses music_box.play
   claim never uses records.add
+  claim before shelf.remove(_) { last unseen_game() returned none }
 
-  if shelf.find(@ticket) is some(found) and found.game(@current.puzzle) is some(resumed) {
-    @current = resumed
-    @pencil = found.pencil
-    @last_kept = found
-    @is_paused = true
-    shade.release_all()
+  if unseen_game() is some(kept) {
+    take_up(kept)
     toasts.show("Picked up where you left off.", duration: 3s)
   } else if shelf.has(@ticket) {
     shelf.remove(@ticket)

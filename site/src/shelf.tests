@@ -56,19 +56,6 @@ test "a kept game that couldn't have been played is dropped, and earns no score"
   expect tab.stored_keys(:local) == []
 }
 
-test "with two tabs on one ring, the later change is kept, and neither screen jumps" {
-  first = open_paused("tour-6")
-  step_through(first, "-")
-  second = open_paused("tour-6")
-  step_through(first, "--")
-  step_through(second, "-")
-  wait(1s)
-  expect skips(first) == "3" and skips(second) == "2" and skips(open_tab("/?ring=tour-6")) == "2"
-  step_through(first, "o")
-  wait(1s)
-  expect skips(second) == "2" and skips(open_tab("/?ring=tour-6")) == "3"
-}
-
 test "a tab that has only watched never drops the other's game" {
   (watcher, player) = (open_tab("/?ring=tour-6"), open_paused("tour-6"))
   step_through(player, "-")

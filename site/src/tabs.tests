@@ -1,8 +1,10 @@
 // Several tabs on one ring.
 import random
 import test_tabs { BrowserTab, css, wait }
+import ./bookmark { Bookmark }
+import ./pencil { Pencil }
 import ./helpers {
-  has_stars, is_won, next_card, notices, open_paused, press_keys, skips, taken_up, text_of, values,
+  has_stars, is_won, next_card, notices, open_paused, press_keys, skips, taken_up, text_of,
 }
 
 with test_tabs
@@ -53,9 +55,35 @@ test "a running lamp stops at another tab's game, and play goes on once that gam
   expect skips(second) == "2" and next_card(second) == "Green"
 }
 
+test "a winning visit that gives way to another tab's game earns no score" {
+  first = open_paused("tour-1")
+  first.press("s")
+  second = open_paused("tour-1")
+  first.press("h")
+  second.press("l")
+  expect not is_won(second) and second.is_visible(taken_up) and second.count(css("#best")) == 0
+}
+
+test "a review that would charge a game that's out of date doesn't open" {
+  (first, second) = (open_paused("tour-6"), open_paused("tour-6"))
+  press_keys(first, "ss")
+  second.press("v")
+  expect skips(second) == "2" and second.is_visible(taken_up) and second.count(css(".banner")) == 0
+}
+
+test "a kept game that's damaged, or couldn't have been played, doesn't stop play" {
+  tab = open_paused("tour-1")
+  tab.press("s")
+  won = Bookmark { visits: [1, 0], hint: :unasked, pencil: Pencil() }
+  tab.store(:local, "liars-carousel.game.tour-1", each("?", won.write("tour-1")))
+  tab.press("s")
+  expect notices(tab) == 0
+  tab.reload()
+  expect skips(tab) == "2"
+}
+
 fn game_on_screen(tab: BrowserTab) -> Text {
-  laps = tab.count(css(".mark"))
-  "{values(tab)} {laps} {skips(tab)} {text_of(tab, "#hint")} {text_of(tab, "#red .guess")}"
+  "{tab.count(css(".mark"))} visits, {text_of(tab, ".value, #skips, #hint, .guess")}"
 }
 
 // Between them, these are all the ways to change a game. Skip and Light win this ring.
@@ -83,16 +111,19 @@ fn make(tab: BrowserTab, move: Str) {
 test "whatever three tabs do, none replaces or drops a kept game that it hasn't shown" {
   set_time_limit(300s)
   tabs = [open_paused("tour-1"), open_paused("tour-1"), open_paused("tour-1")]
+  for tab in tabs { tab.set_frame_rate(10) }
+
   (game_key, scores_key) = ("liars-carousel.game.tour-1", "liars-carousel.records")
   var rng = random.new(each(1, 2, 3)), at = 0, take_ups = 0, wins = 0
 
   // What was in storage when each tab last showed the kept game, and how that game looks.
   var shown: List<Text?> = [none, none, none], kept_screen = ""
+  var screens = tabs.map(game_on_screen)
   for _ in 0..120 {
     if rng.chance(0.4) { at = rng.below(tabs.size) }
     (tab, move) = (tabs[at], moves[rng.below(moves.size)])
     (kept, scores) = (tab.stored(:local, game_key), tab.stored(:local, scores_key))
-    (screens, was_won) = (tabs.map(game_on_screen), is_won(tab))
+    was_won = is_won(tab)
     make(tab, move)
 
     is_unseen = kept is not none and kept != shown[at]
@@ -116,9 +147,10 @@ test "whatever three tabs do, none replaces or drops a kept game that it hasn't 
 
     if is_won(tab) { wins += 1 }
 
-    // The notices go, and no other screen jumps meanwhile.
-    wait(6s)
-    for i, other in tabs { expect i == at or game_on_screen(other) == screens[i] }
+    // Any notice goes, and no other screen jumps meanwhile.
+    wait(if notices(tab) > 0 { 6s } else { 100ms })
+    screens[at] = game_on_screen(tab)
+    expect tabs.map(game_on_screen) == screens
   }
 
   expect take_ups >= 10 and wins >= 1

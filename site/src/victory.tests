@@ -1,7 +1,7 @@
 import test_tabs { BrowserTab, css, open_tab, role, wait }
 import ./helpers {
   has_stars, is_won, next_card, notices, open_paused, ride, shade_button, skips, step_through,
-  text_of, unfinished, values, wait_for_visits,
+  taken_up, text_of, unfinished, values, wait_for_visits,
 }
 
 with test_tabs
@@ -196,15 +196,15 @@ test "taking back a reviewed win leaves its three stars in the records" {
   expect has_stars(tab, 2) and stars_in_rings(tab) == 3
 }
 
-test "a win that's taken back is the later change, and the other tab's records stand" {
+test "taking back a win gives way to the other tab's kept game, and the other tab's records stand" {
   first = won("tour-1", "----o")
   second = won("tour-1", "-o")
   second.press("b")
   first.press("u")
   wait(1s)
-  expect skips(first) == "3" and skips(second) == "1"
+  expect skips(first) == "1" and first.is_visible(taken_up) and not is_won(first)
   second.reload()
-  expect skips(second) == "3" and text_of(second, "#best") == "1" and stars_in_rings(second) == 3
+  expect skips(second) == "1" and text_of(second, "#best") == "1" and stars_in_rings(second) == 3
 }
 
 test "a win can be taken back when storage is full, and its record stands" {

@@ -1,8 +1,8 @@
 // Following the best way, and playing on from a review.
-import test_tabs { BrowserTab, css, open_tab, wait }
+import test_tabs { BrowserTab, css, open_blank_tab, open_tab, wait }
 import ./helpers {
-  has_stars, is_shaded, is_won, next_card, open_paused, reviewed, ride, skips, slips_listed,
-  step_through, text_of, totals, unfinished, values,
+  has_stars, is_shaded, is_won, next_card, open_paused, press_keys, review_early, reviewed, ride,
+  skips, slips_listed, step_through, text_of, totals, unfinished, values,
 }
 
 with test_tabs
@@ -162,4 +162,39 @@ test "playing from here keeps the guesses and puts a hint away, and isn't offere
   tab.click("Play from here")
   expect next_card(tab) == "Blue" and skips(tab) == "1" and tab.count(css("#hint")) == 0
   expect tab.texts(css("#blue .guess")) == ["ends true?"]
+}
+
+// One more Light would win tour-6.
+const nearly_won = "sllllsllslslls"
+
+// Taps this point of the screen, whatever is there.
+fn tap_at(tab: BrowserTab, x: F64, y: F64) {
+  page = tab.bounding_box(css("html"))
+  tab.finger_down(css("html"), x - page.x, y - page.y)
+  tab.finger_up()
+}
+
+fn open_phone(width: Int, height: Int) -> BrowserTab {
+  tab = open_blank_tab()
+  tab.set_reduced_motion(true)
+  tab.add_touch_screen()
+  tab.resize(width, height)
+  tab.visit("/?ring=tour-6")
+  tab
+}
+
+test "tapping Review three times over doesn't cut the game short" {
+  set_time_limit(120s)
+  (width, height) = each((844, 390), (800, 380), (667, 375))
+  tab = open_phone(width, height)
+  press_keys(tab, nearly_won)
+  tab.hover(review_early)
+  button = tab.bounding_box(review_early)
+  for _ in 0..3 {
+    tap_at(tab, button.x + button.width * 0.9, button.y + button.height / 2.0)
+    wait(600ms)
+  }
+
+  tab.reload()
+  expect skips(tab) == "5" and next_card(tab) == "Pink"
 }

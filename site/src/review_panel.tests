@@ -198,3 +198,35 @@ test "tapping Review three times over doesn't cut the game short" {
   tab.reload()
   expect skips(tab) == "5" and next_card(tab) == "Pink"
 }
+
+test "on any screen, no run of taps in one place on Review or Play from here drops a visit" {
+  set_time_limit(300s)
+  (width, height) = each(
+    (320, 448),
+    (360, 640),
+    (412, 900),
+    (480, 300),
+    (568, 320),
+    (844, 390),
+    (820, 1100),
+    (1366, 700),
+  )
+  tab = open_phone(width, height)
+  press_keys(tab, nearly_won)
+  for label in [review_early, "Play from here"] {
+    // Scrolling moves the button up the screen.
+    for (across, down, scroll) in [(0.05, 0.2, 0.0), (0.5, 0.5, 120.0), (0.95, 0.8, 240.0)] {
+      if label != review_early { tab.press("v") }
+      tab.scroll_by(css("h1"), 0.0, scroll)
+      tab.hover(label)
+      button = tab.bounding_box(label)
+      for _ in 0..3 {
+        tap_at(tab, button.x + button.width * across, button.y + button.height * down)
+        wait(600ms)
+      }
+
+      tab.reload()
+      expect tab.count(css(".mark")) == nearly_won.size and skips(tab) == "5"
+    }
+  }
+}

@@ -10,6 +10,7 @@ import ./ledger { Ledger }
 import ./overlay
 import ./picker { Picker }
 import ./play
+import ./question { Question }
 import ./records
 import ./review_panel { ReviewPanel }
 import ./reviewing
@@ -53,6 +54,7 @@ view Page() {
     </div>
     if overlay.shown is some(:rings) { <Picker/> }
     if overlay.shown is some(:help) { <Help/> }
+    <Question/>
     <toasts.ToastList/>
     <tooltips.Tooltips delay={600ms}/>
   </main>

@@ -115,6 +115,11 @@ pub fn Review.is_at_win(self) -> Bool { @moment == @game.turns.size and @game.is
 
 pub fn Review.can_play_from_here(self) -> Bool { not @is_on_best_way() and not @is_at_win() }
 
+// How many visits Play from here would drop from a game that's still to be won.
+pub fn Review.visits_at_stake(self) -> Size {
+  if @game.is_won() { 0 } else { @game.turns.size - @moment }
+}
+
 pub fn Review.toggle_best_way(edit self) {
   claim @moment == old @moment and @is_on_best_way() != old @is_on_best_way()
 

@@ -2,6 +2,7 @@
 import icons
 import ./controls { Control, PaceRow, Toolbar }
 import ./narration
+import ./question { PlayFromHere }
 import ./review { Review }
 import ./reviewing
 import ./sentence { Sentence }
@@ -43,7 +44,7 @@ pub view ReviewPanel(review: Review) {
       label={if review.is_on_best_way() { "Leave the best way" } else { "Show the best way" }}
     />
     if review.can_play_from_here() {
-      <Control command={:play_from_here} icon={icons.undo_2} label="Play from here"/>
+      <PlayFromHere review={review}/>
       // Before a win, the review itself has cost the third star already.
       if review.game.is_won() { <small>"Playing from here counts as a hint."</small> }
     }

@@ -1,11 +1,13 @@
 // Following the best way, and playing on from a review.
 import test_tabs { BrowserTab, css, open_blank_tab, open_tab, wait }
 import ./helpers {
-  has_stars, is_shaded, is_won, next_card, open_paused, press_keys, review_early, reviewed, ride,
-  skips, slips_listed, step_through, text_of, totals, unfinished, values,
+  has_stars, is_shaded, is_won, next_card, open_paused, pick, press_keys, review_early, reviewed,
+  ride, skips, slips_listed, step_through, text_of, totals, unfinished, values,
 }
 
 with test_tabs
+
+const agree = "Yes, drop"
 
 fn shows_a_win(tab: BrowserTab) -> Bool {
   tab.count(css(".victory, .stars, .confetti, .festive")) > 0 or tab.is_visible("Share")
@@ -160,6 +162,7 @@ test "playing from here keeps the guesses and puts a hint away, and isn't offere
   expect not tab.is_visible("Play from here") and tab.is_visible("Leave the best way")
   tab.press("w")
   tab.click("Play from here")
+  tab.click(agree)
   expect next_card(tab) == "Blue" and skips(tab) == "1" and tab.count(css("#hint")) == 0
   expect tab.texts(css("#blue .guess")) == ["ends true?"]
 }
@@ -169,8 +172,10 @@ const nearly_won = "sllllsllslslls"
 
 // Taps this point of the screen, whatever is there.
 fn tap_at(tab: BrowserTab, x: F64, y: F64) {
-  page = tab.bounding_box(css("html"))
-  tab.finger_down(css("html"), x - page.x, y - page.y)
+  // A dialog's backdrop counts as part of it.
+  front = css(if tab.count(css("dialog")) == 0 { "html" } else { "dialog" })
+  corner = tab.bounding_box(front)
+  tab.finger_down(front, x - corner.x, y - corner.y)
   tab.finger_up()
 }
 
@@ -197,6 +202,60 @@ test "tapping Review three times over doesn't cut the game short" {
 
   tab.reload()
   expect skips(tab) == "5" and next_card(tab) == "Pink"
+
+  tab.press("v")
+  tab.click("Play from here")
+  expect tab.is_visible("Drop 9 visits?")
+  tab.press("escape")
+  expect tab.count(css("dialog")) == 0
+    and text_of(tab, "#moment").contains("lap 2, you skipped Red")
+  tab.click("Play from here")
+  tab.click(agree)
+  expect skips(tab) == "1" and next_card(tab) == "Red" and tab.is_visible("Run")
+}
+
+test "declining to play from here leaves the review as it was" {
+  set_time_limit(120s)
+  tab = reviewed("tour-6", "-o-o-")
+  before = tab.screen()
+  tab.press_in("Play from here", "enter")
+  expect tab.is_visible("Drop 1 visit?")
+  match each(0, 1, 2) {
+    0 => tab.click("Cancel")
+    1 => tab.press("enter")
+    else => {
+      // A tap outside the question answers nothing, and doesn't give the review its keys back.
+      tap_at(tab, 5.0, 5.0)
+      for key in ["left", "f", "escape"] { tab.press(key) }
+    }
+  }
+
+  expect tab.screen() == before
+}
+
+test "F doesn't ask first, and nor does the button if it would drop nothing" {
+  tab = reviewed("tour-6", "-o-o-")
+  if each(true, false) {
+    tab.press("f")
+    expect skips(tab) == "2"
+  } else {
+    tab.press("right")
+    tab.click("Play from here")
+    expect skips(tab) == "3"
+  }
+
+  expect tab.count(css("dialog, .banner")) == 0
+}
+
+test "the question goes with its review" {
+  tab = open_paused("tour-1")
+  pick(tab, "Pointing Fingers")
+  press_keys(tab, "slslsv")
+  tab.click("Play from here")
+  tab.back()
+  expect tab.count(css("dialog")) == 0
+  tab.forward()
+  expect skips(tab) == "3"
 }
 
 test "on any screen, no run of taps in one place on Review or Play from here drops a visit" {

@@ -1,5 +1,5 @@
-import test_tabs { css, open_tab }
-import ./helpers { step_through, text_of, title }
+import test_tabs { BrowserTab, css, open_blank_tab, open_tab }
+import ./helpers { notices, press_keys, step_through, text_of, title }
 
 with test_tabs
 
@@ -51,4 +51,48 @@ test "damaged records don't stop the game" {
   tab.reload()
   step_through(tab, "-o")
   expect text_of(tab, "#best") == "1"
+}
+
+const some_lost =
+  "Some of your saved scores were damaged, so they’ve been dropped. The rest are safe."
+
+const all_lost =
+  "Your saved scores were damaged and none could be read, so you’re starting with none."
+
+fn open_with_scores(text: Str, address: Str) -> BrowserTab {
+  tab = open_blank_tab()
+  tab.store(:local, "liars-carousel.records", text)
+  tab.visit(address)
+  tab
+}
+
+fn tour_stars_shown(tab: BrowserTab) -> Text {
+  tab.click("Rings")
+  shown = text_of(tab, "#tour-stars")
+  tab.click("Close")
+  shown
+}
+
+test "a damaged score goes alone, with one notice" {
+  text = `{"by_code":{"tour-2":{"skips":1,"stars":3},"tour-3":{"skips":1,"stars":4}}}`
+  tab = open_with_scores(text, "/?ring=tour-2")
+  expect text_of(tab, "#best") == "1" and tab.is_visible(some_lost) and notices(tab) == 1
+  expect tour_stars_shown(tab) == "3 of 36 stars"
+
+  tab.visit("/?ring=tour-1")
+  press_keys(tab, "sl")
+  expect notices(tab) == 0
+  tab.reload()
+  expect notices(tab) == 0 and tour_stars_shown(tab) == "6 of 36 stars"
+  tab.visit("/?ring=tour-3")
+  expect tab.count(css("#best")) == 0
+}
+
+test "if no score can be read, the page starts with none, and says so once" {
+  tab = open_with_scores(`{"by_code":`, "/?ring=tour-1")
+  expect tab.is_visible(all_lost) and tab.count(css("#best")) == 0
+  press_keys(tab, "sl")
+  expect notices(tab) == 1
+  tab.reload()
+  expect text_of(tab, "#best") == "1" and notices(tab) == 0
 }

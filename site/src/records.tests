@@ -1,3 +1,4 @@
+import random
 import test_tabs { BrowserTab, css, open_blank_tab, open_tab }
 import ./helpers { notices, press_keys, step_through, text_of, title }
 
@@ -95,4 +96,48 @@ test "if no score can be read, the page starts with none, and says so once" {
   expect notices(tab) == 1
   tab.reload()
   expect text_of(tab, "#best") == "1" and notices(tab) == 0
+}
+
+const scraps: List<Text> = [
+  "",
+  "\{",
+  "\}",
+  "\"",
+  ",",
+  ":",
+  "[",
+  "\\",
+  "-",
+  "null",
+  "é",
+  "\}\}",
+  "\":\{",
+]
+
+// Overwrites a few bytes somewhere in a text, or cuts it short.
+fn spoil(text: Str, edit rng: random.Rng) -> Text {
+  from = rng.below(text.size)
+  to = if rng.chance(0.15) { text.size } else { min(text.size, from + rng.below(12)) }
+  concat([text.bytes[..from], scraps[rng.below(scraps.size)], text.bytes[to..]]).utf8_lossy()
+}
+
+test "whatever damage is done to the rest, a score that's whole shows, and outlasts the next win" {
+  set_time_limit(120s)
+  var rng = random.new(each(0..16))
+  entries = List.filled_by(4, i => "\"tour-{i + 2}\":\{\"skips\":7,\"stars\":{i % 3 + 1}\}")
+  text = spoil(spoil("\{\"by_code\":\{{entries.join(",")}\}\}", edit rng), edit rng)
+  tab = open_with_scores(text, "/?ring=tour-1")
+  for _ in 0..2 {
+    tab.click("Rings")
+    for i, entry in entries {
+      if text.contains(entry) {
+        expect tab.count(css(".stub:nth-child({i + 2}) .earned")) == i % 3 + 1
+      }
+    }
+
+    tab.click("Close")
+    press_keys(tab, "sl")
+    tab.reload()
+    expect notices(tab) == 0
+  }
 }

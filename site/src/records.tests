@@ -62,7 +62,7 @@ const all_lost =
 
 fn open_with_scores(text: Str, address: Str) -> BrowserTab {
   tab = open_blank_tab()
-  tab.store(:local, "liars-carousel.records", text)
+  tab.store(:local, key, text)
   tab.visit(address)
   tab
 }
@@ -140,4 +140,57 @@ test "whatever damage is done to the rest, a score that's whole shows, and outla
     tab.reload()
     expect notices(tab) == 0
   }
+}
+
+test "damage is told just once, even if nothing is won" {
+  text = each(
+    "",
+    "[]",
+    `{"by_code":{"tour-1":null}}`,
+    `{"by_code":{"tour-2":{"skips":1,"stars":3},"tour-3":{"ski`,
+    `{"by_cXde":{"tour-2":{"skips":1,"stars":3}}}`,
+  )
+  tab = open_with_scores(text, "/?ring=tour-2")
+  is_any_left = text.contains("tour-2")
+  expect tab.is_visible(if is_any_left { some_lost } else { all_lost }) and notices(tab) == 1
+  tab.reload()
+  expect notices(tab) == 0 and text_of(tab, "#best") == (if is_any_left { "1" } else { "" })
+}
+
+test "damage that comes while the page is open is told by the next win, which loses no score" {
+  tab = open_tab("/?ring=tour-1")
+  text = `{"by_code":{"tour-3":7,"tour-2":{"skips":1,"stars":3}}}`
+  is_heard = each(true, false)
+  tab.store(:local, key, text, is_heard: is_heard)
+  expect tab.is_visible(some_lost) == is_heard
+  press_keys(tab, "sl")
+  expect tab.is_visible(some_lost) and notices(tab) == 1
+  tab.reload()
+  expect notices(tab) == 0 and tour_stars_shown(tab) == "6 of 36 stars"
+}
+
+test "when storage is full, the sound scores show, and a win doesn't tell of the damage again" {
+  tab = open_blank_tab()
+  tab.store(:local, key, `{"by_code":{"tour-3":7,"tour-2":{"skips":1,"stars":3}}}`)
+  tab.set_storage_full(true)
+  tab.visit("/?ring=tour-1")
+  press_keys(tab, "sl")
+  expect tab.count(css(".toast"), showing: some_lost) == 1
+  expect tour_stars_shown(tab) == "6 of 36 stars"
+}
+
+test "sound scores read back as they were saved" (wins: List<(Ticket, Score)>) {
+  var records = Records {}
+  for (ticket, score) in wins { records.add(ticket.code(), score) }
+
+  expect read_scores(json.encode(records)) == records
+}
+
+test "a score is read whatever comes before and after it" (
+  before: Text,
+  score: Score,
+  after: Text,
+) {
+  entry = "\"easy-7\" : {json.pretty(json.encode(score))}"
+  expect read_scores("{before}{entry}{after}").by_code.get("easy-7") == score
 }

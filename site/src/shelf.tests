@@ -117,6 +117,10 @@ fn skip_once(tab: BrowserTab, seed: Int) {
 
 fn listed(seeds: [Int]) -> List<Text> { seeds.map(seed => "No. {seed} Easy Deal 1 skip") }
 
+fn dropped(names: Str) -> Text {
+  "Only 20 other games are kept, so the oldest had to go: {names}."
+}
+
 fn count_down(from: Int, to: Int) -> List<Int> { List.filled_by(from - to + 1, i => from - i) }
 
 test "a 21st game pushes out the oldest" {
@@ -151,6 +155,28 @@ test "the oldest goes by its latest change, and a damaged or refused game pushes
   expect unfinished(tab) == listed([23, 21, 1] + count_down(19, 3))
   tab.visit("/?ring=easy-20")
   expect tab.is_visible(damaged)
+}
+
+test "a win drops no other ring's game, and the oldest goes only as a ring opens, by name" {
+  set_time_limit(180s)
+  tab = open_paused("tour-12")
+  tab.press("s")
+  for seed in 1..=19 { skip_once(tab, seed) }
+
+  twenty = listed(count_down(19, 1)) + ["Ring 12 of 12 The Last Word 1 skip"]
+  tab.visit("/?ring=tour-1")
+  step_through(tab, "-o")
+  expect is_won(tab) and unfinished(tab) == twenty and notices(tab) == 0
+
+  tab.visit("/?ring=tour-6")
+  tab.press("s")
+  tab.reload()
+  expect unfinished(tab) == ["Ring 6 of 12 Pointing Fingers 1 skip"] + twenty
+
+  tab.visit("/?ring=tour-2")
+  expect tab.is_visible(dropped("The Last Word (Ring 12 of 12)")) and unfinished(tab).size == 20
+  tab.visit("/?ring=tour-12")
+  expect skips(tab) == "0" and notices(tab) == 0
 }
 
 test "no game is lost with the order of the games, or to a stray key" {

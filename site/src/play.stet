@@ -156,6 +156,10 @@ fn take_up(kept: Kept) {
 fn keep() -> ignorable Bool {
   claim before Storage.set(_, _, _) { last unseen_game() returned none }
 
+  // No move saves or drops another ring's game.
+  claim before shelf.put(ring, _) { ring == @ticket }
+  claim before shelf.remove(ring) { ring == @ticket }
+
   // Only a change is saved, so a tab that has only watched is left alone.
   latest = Bookmark.of(@current, @pencil)
   if latest == @last_kept { return true }

@@ -12,7 +12,10 @@ var half = Half.top
 
 fn half_away_from(press: PointerEvent) -> Half {
   (width, height) = Window.size()
-  if width > height { return if press.client_x < F64(width) / 2.0 { :right } else { :left } }
+  if width > height {
+    return if press.client_x < F64(width) / 2.0 { :right } else { :left }
+  }
+
   if press.client_y < F64(height) / 2.0 { :bottom } else { :top }
 }
 
@@ -39,4 +42,6 @@ pub view PlayFromHere(review: Review) {
   <button on.click={ask_first(event)}><Icon name={icons.undo_2}/>"Play from here"</button>
 }
 
-pub view Question() {<div class="question half-{@half.name}"><dialog.ConfirmDialog/></div>}
+pub view Question() {
+  <div class="question half-{@half.name}"><dialog.ConfirmDialog/></div>
+}

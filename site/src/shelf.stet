@@ -51,14 +51,8 @@ fn ticket_at(key: Str) -> Ticket? {
 
 // Gives false if storage is full.
 pub fn put(ticket: Ticket, bookmark: Bookmark) -> Bool {
-  // Besides this game and the order, it can only remove games, and only once this one is saved.
-  claim before Storage.set(_, key, text) {
-    key == key_of(ticket)
-      or key == order_key
-      or (text is none
-        and key.starts_with(key_prefix)
-        and Storage.set(key: key_of(ticket)) returned true)
-  }
+  // Saving a game touches nothing else but the order.
+  claim before Storage.set(_, key, _) { key == key_of(ticket) or key == order_key }
 
   if not Storage.set(:local, key_of(ticket), bookmark.write(ticket.code())) {
     // The older copy would give back whatever skips or hint have been taken since.

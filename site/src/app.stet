@@ -27,10 +27,12 @@ const config = site.Config { base: "./" }
 claim never uses records.add except [play.visit]
 claim never uses play.visit except [play.step, play.circle]
 
-// Only these two change a ring's kept game, and each first looks for one that this tab hasn't
-// shown.
+// Only keep and pick_up change the open ring's kept game, and each first looks for one that this tab hasn't shown.
 claim never uses shelf.put except [play.keep]
-claim never uses shelf.remove except [play.keep, play.pick_up]
+claim never uses shelf.remove except [play.keep, play.pick_up, shelf.push_out_oldest]
+
+// Other rings' games go only when a ring is opened.
+claim never uses shelf.push_out_oldest except [play.open, play.pick_up_on_arrival]
 
 view Page() {
   <main class="dark" on.keydown={keys.press(event)} on.keyup={keys.release(event)}>

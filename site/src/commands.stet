@@ -41,6 +41,9 @@ pub fn is_available(command: Command) -> Bool {
 }
 
 pub fn run(command: Command) {
+  // No move opens a ring, which could push out another's game.
+  claim never uses play.open
+
   if not is_available(command) { return }
   match command {
     :toggle_pause => play.toggle_pause()

@@ -122,6 +122,7 @@ pub fn open(chosen: Ticket) {
   @is_warned = false
   @progress = head_start
   pick_up()
+  make_room()
 }
 
 data Kept { bookmark: Bookmark, game: Game }
@@ -199,15 +200,24 @@ fn pick_up() {
   }
 }
 
+fn make_room() {
+  dropped = shelf.push_out_oldest(@ticket)
+  if dropped.is_empty() { return }
+  names = dropped.map(ring => "{ring.title()} ({ring.series()})").join(", ")
+  notice = "Only {shelf.max_games} other games are kept, so the oldest had to go: {names}."
+  toasts.show(notice, kind: :warning, duration: 10s)
+}
+
 task pick_up_on_arrival {
   pick_up()
+  make_room()
 
   // Back and Forward can bring the whole page out of the browser's cache, with its lamp running and
   // a game that has been played on since.
   loop {
     await Window.wait_for(["pagehide"])
     await Window.wait_for(["pageshow"])
-    if @last_kept is not none or shelf.has(@ticket) { open(@ticket) }
+    if @last_kept is not none or shelf.has(@ticket) { open(@ticket) } else { make_room() }
   }
 }
 

@@ -3,7 +3,8 @@
 import ./bookmark { Bookmark }
 import ./ticket { Ticket }
 
-const max_games = 20
+// How many games are kept besides the one on the screen.
+pub const max_games = 20
 
 const key_prefix = "liars-carousel.game."
 
@@ -62,20 +63,29 @@ pub fn put(ticket: Ticket, bookmark: Bookmark) -> Bool {
 
   in_order = [ticket] + tickets().filter(other => other != ticket)
   order = in_order.map(it => it.code()).join(" ")
-  if Storage.get(:local, order_key) != order {
-    _ = Storage.set(:local, order_key, order)
-    if in_order.size > max_games { push_out_oldest(in_order) }
-  }
-
+  if Storage.get(:local, order_key) != order { _ = Storage.set(:local, order_key, order) }
   true
 }
 
-// A damaged game doesn't count, so it can't cost a sound one its place.
-fn push_out_oldest(in_order: [Ticket]) {
-  var count = 0
-  for ticket in in_order {
-    if count == max_games { remove(ticket) } else if find(ticket) is not none { count += 1 }
+// Drops the games that are over the limit, and gives their rings.
+pub fn push_out_oldest(on_screen: Ticket) -> List<Ticket> {
+  claim before remove(ticket) { ticket != on_screen }
+
+  others = tickets().filter(ticket => ticket != on_screen)
+  if others.size <= max_games { return [] }
+
+  // A damaged game doesn't count, so it can't cost a sound one its place.
+  var count = 0, dropped = List<Ticket>()
+  for ticket in others {
+    if find(ticket) is none { continue }
+    count += 1
+    if count > max_games {
+      remove(ticket)
+      dropped.push(ticket)
+    }
   }
+
+  dropped
 }
 
 pub fn remove(ticket: Ticket) {

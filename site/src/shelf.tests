@@ -1,8 +1,8 @@
 // Kept games among tabs, their limit, damage and a full store.
 import test_tabs { BrowserTab, css, open_blank_tab, open_tab, wait }
 import ./helpers {
-  has_stars, is_won, next_card, notices, open_paused, picked_up, skips, step_through, text_of,
-  unfinished, values,
+  has_stars, is_won, next_card, notices, open_paused, pick, picked_up, skips, step_through,
+  taken_up, text_of, unfinished, values,
 }
 import ./pencil { Pencil }
 
@@ -123,11 +123,16 @@ fn dropped(names: Str) -> Text {
 
 fn count_down(from: Int, to: Int) -> List<Int> { List.filled_by(from - to + 1, i => from - i) }
 
-test "a 21st game pushes out the oldest" {
+test "opening a ring pushes out the oldest of 21 other games" {
   set_time_limit(120s)
   tab = open_blank_tab()
   for seed in 1..=21 { skip_once(tab, seed) }
 
+  // The game on the screen doesn't count, even if it's the oldest.
+  tab.visit("/?ring=easy-1")
+  expect skips(tab) == "1" and unfinished(tab) == listed(count_down(21, 1))
+  pick(tab, "Mob Rule")
+  expect tab.is_visible(dropped("Easy Deal (No. 1)"))
   expect unfinished(tab) == listed(count_down(21, 2))
   tab.visit("/?ring=easy-2")
   expect skips(tab) == "1"
@@ -152,6 +157,7 @@ test "the oldest goes by its latest change, and a damaged or refused game pushes
 
   tab.set_storage_full(false)
   skip_once(tab, 23)
+  tab.visit("/?ring=tour-1")
   expect unfinished(tab) == listed([23, 21, 1] + count_down(19, 3))
   tab.visit("/?ring=easy-20")
   expect tab.is_visible(damaged)
@@ -177,6 +183,22 @@ test "a win drops no other ring's game, and the oldest goes only as a ring opens
   expect tab.is_visible(dropped("The Last Word (Ring 12 of 12)")) and unfinished(tab).size == 20
   tab.visit("/?ring=tour-12")
   expect skips(tab) == "0" and notices(tab) == 0
+}
+
+test "taking up another tab's game drops none, and one notice names all that go later" {
+  set_time_limit(120s)
+  (first, second) = (open_paused("tour-1"), open_paused("tour-1"))
+  first.press("s")
+  hinted = Bookmark { visits: [], hint: :spent, pencil: Pencil() }
+  for seed in 10..32 {
+    first.store(:local, key_of(:dealt(:easy, seed)), hinted.write("easy-{seed}"))
+  }
+
+  second.press("h")
+  expect second.is_visible(taken_up) and unfinished(second).size == 23
+  second.reload()
+  expect second.is_visible(dropped("Easy Deal (No. 30), Easy Deal (No. 31)"))
+  expect unfinished(second).size == 21
 }
 
 test "no game is lost with the order of the games, or to a stray key" {

@@ -77,6 +77,11 @@ class Tab:
     def text(self, selector):
         return self.run(f"document.querySelector('{selector}').textContent")
 
+    def press(self, keys):
+        for key in keys:
+            for kind in ["keyDown", "keyUp"]:
+                self.send("Input.dispatchKeyEvent", type=kind, key=key)
+
     def click(self, label):
         buttons = "[...document.querySelectorAll('button')]"
         self.run(f"{buttons}.find(button => button.textContent == '{label}').click()")

@@ -19,6 +19,9 @@ def boxes(tab, selector):
 def check_sides(tab, where):
     cut = [box["name"] for box in boxes(tab, "button") if box["left"] < 0 or box["right"] > WIDTH]
     assert not cut, f"{where}, these run off the side: {cut}"
+    spilling = tab.run("""[...document.querySelectorAll('button:not(.plain), dialog')]
+        .filter(part => part.scrollWidth > part.clientWidth).map(part => part.textContent.slice(0, 30))""")
+    assert not spilling, f"{where}, these are too narrow for what's in them: {spilling}"
 
 
 def check_win_fits(tab, where):
@@ -28,22 +31,41 @@ def check_win_fits(tab, where):
     assert not cut, f"{where}, these are above or below the screen: {cut}"
 
 
-def win(tab, code, keys):
-    tab.visit(f"/?ring={code}")
-    tab.press(keys)
-    tab.wait_until("document.querySelector('.victory button:enabled')")
+def check_all_screens(tab, pixels, where):
+    # Each of these wins has its own remark, and the last is made with the page scrolled down.
+    for code, keys in [("tour-1", "sl"), ("tour-1", "hsl"), ("tour-6", "sllllsllslsllsl")]:
+        tab.visit(f"/?ring={code}")
+        tab.press(keys[:-1])
+        if code == "tour-6":
+            tab.run("scrollTo(0, 1e6)")
+        tab.press(keys[-1])
+        tab.wait_until("document.querySelector('.victory button:enabled')")
+        check_sides(tab, f"{where}, in a win")
+        if pixels <= 20:
+            check_win_fits(tab, f"{where}, after {keys}")
+
+    # Each step leads to a screen that has this part. The first has a notice and a hint too.
+    for step, part in [
+        (lambda: (tab.press("vfh"), tab.visit("/?ring=tour-6")), ".toast"),
+        (lambda: tab.press("sslv"), ".slips button"),
+        (lambda: tab.click("Play from here"), "dialog.confirm"),
+        (lambda: (tab.click("Cancel"), tab.press("w")), ".best-way"),
+        (lambda: tab.click("Rings"), ".unfinished"),
+        (lambda: (tab.visit("/?ring=tour-6"), tab.press("r"), tab.click("How to play")), "dialog .sides"),
+        (lambda: tab.visit("/?ring=tour-12"), ".shade"),
+    ]:
+        step()
+        tab.wait_until(f"document.querySelector('{part}')")
+        check_sides(tab, f"{where}, with {part}")
 
 
 with open_tab() as tab:
     tab.send("Emulation.setDeviceMetricsOverride", width=WIDTH, height=HEIGHT, deviceScaleFactor=1, mobile=True)
-    tab.send("Emulation.setTouchEmulationEnabled", enabled=True)
-    tab.send("Emulation.setEmulatedMedia", features=[{"name": "prefers-reduced-motion", "value": "reduce"}])
     tab.visit("/")
 
-    set_text_size(tab, 20)
-    win(tab, "tour-6", "sllllsllslsllsl")
-    check_win_fits(tab, "at 20 px")
-
-    set_text_size(tab, 24)
-    win(tab, "tour-6", "sllllsllslsllsl")
-    check_sides(tab, "at 24 px")
+    # Buttons are larger under a finger, and keys are listed only without one.
+    for is_touch, sizes in [(False, [20, 24]), (True, [17, 18, 19, 20, 22, 24])]:
+        tab.send("Emulation.setTouchEmulationEnabled", enabled=is_touch)
+        for pixels in sizes:
+            set_text_size(tab, pixels)
+            check_all_screens(tab, pixels, f"at {pixels} px, {'by touch' if is_touch else 'by mouse'}")

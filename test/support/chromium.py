@@ -84,7 +84,7 @@ class Tab:
 
     def click(self, label):
         buttons = "[...document.querySelectorAll('button')]"
-        self.run(f"{buttons}.find(button => button.textContent == '{label}').click()")
+        self.run(f"{buttons}.find(button => [button.textContent, button.ariaLabel].includes('{label}')).click()")
 
 
 def find_chromium():

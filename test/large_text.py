@@ -32,8 +32,9 @@ def check_win_fits(tab, where):
 
 
 def check_all_screens(tab, pixels, where):
-    # Each of these wins has its own remark, and the last is made with the page scrolled down.
-    for code, keys in [("tour-1", "sl"), ("tour-1", "hsl"), ("tour-6", "sllllsllslsllsl")]:
+    # These wins have each remark and a longer heading. The last is made with the page scrolled down.
+    wins = [("tour-1", "sl"), ("tour-1", "hsl"), ("tour-1", "s" * 13 + "l"), ("tour-6", "sllllsllslsllsl")]
+    for code, keys in wins:
         tab.visit(f"/?ring={code}")
         tab.press(keys[:-1])
         if code == "tour-6":

@@ -27,7 +27,8 @@ const config = site.Config { base: "./" }
 claim never uses records.add except [play.visit]
 claim never uses play.visit except [play.step, play.circle]
 
-// Only keep and pick_up change the open ring's kept game, and each first looks for one that this tab hasn't shown.
+// Only keep and pick_up change the open ring's kept game, and each first looks for one that this
+// tab hasn't shown.
 claim never uses shelf.put except [play.keep]
 claim never uses shelf.remove except [play.keep, play.pick_up, shelf.push_out_oldest]
 

@@ -1,4 +1,4 @@
-.sides { display: grid; grid-template-columns: 1fr 1fr; gap: 0.6rem }
+.sides { display: grid; grid-template-columns: repeat(auto-fit, minmax(8.5rem, 1fr)); gap: 0.6rem }
 .sides > div { display: flex; align-items: center; gap: 1rem; padding: 0.6rem 0.8rem; border-radius: var(--radius) }
 .sides p { margin: 0; font: 1.1rem / 1.15 var(--font-heading) }
 .side-up { background: var(--paper); color: var(--ink) }

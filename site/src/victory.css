@@ -15,8 +15,10 @@
 .award { font-size: 2.1rem; line-height: 1 }
 h2 { margin: 0; font-size: 1.75rem }
 p { margin: 0 0 0.5rem; color: var(--haze) }
-fieldset { display: grid; grid-template-columns: repeat(3, 1fr); gap: 0.4rem; width: 100%; margin: 0; padding: 0; border: 0 }
-button { padding-inline: 0.25rem; touch-action: manipulation }
+
+/* The buttons go three to a row, or fewer if their text is large. */
+fieldset { display: flex; flex-flow: row wrap; gap: 0.4rem; width: 100%; margin: 0; padding: 0; border: 0; scroll-margin: 0.9rem }
+button { flex: 1 0 26%; padding-inline: 0.25rem; touch-action: manipulation }
 
 /* On a short screen, the score takes one line, to leave room for the buttons. */
 @media (orientation: portrait) and (height < 48rem), (height < 28rem) {

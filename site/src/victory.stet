@@ -11,7 +11,9 @@ pub view Victory(score: Score) {
   var takes_presses = false
 
   task wake {
-    // On a phone, the page may have been scrolled down to the controls that this replaces.
+    // On a phone, large text can push the buttons off the bottom, and the page may have been
+    // scrolled down to the controls that this replaces.
+    Window.scroll_into_view("after-win")
     Window.scroll_into_view("stage")
     await sleep(700ms)
     @takes_presses = true
@@ -21,7 +23,7 @@ pub view Victory(score: Score) {
     <div class="award"><StarRow count={score.stars}/></div>
     <h2>"Settled in {score.skips.with_noun("skip", "skips")}"</h2>
     <p>{remark(score, play.par)}</p>
-    <fieldset disabled={not @takes_presses}>
+    <fieldset id="after-win" disabled={not @takes_presses}>
       // These come first, so that a second click can't land on the Hint that takes their place.
       <button on.click={commands.run(:step_back)}>"Back"</button>
       <button on.click={commands.run(:undo_skip)}>"Undo skip"</button>

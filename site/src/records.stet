@@ -30,6 +30,9 @@ fn read_scores(text: Str) -> Records {
     if byte == '{' { open_braces.push(at) }
     if byte == '}' and open_braces.pop() is some(start) {
       code = code_at_end(text[..start]) else continue
+
+      // No score holds another, and trying each pair around this one could take minutes.
+      open_braces.clear()
       found.add(code, json.try_decode<Score>(text[start..at + 1]) else continue)
     }
   }

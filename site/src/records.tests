@@ -169,6 +169,13 @@ test "damage that comes while the page is open is told by the next win, which lo
   expect notices(tab) == 0 and tour_stars_shown(tab) == "6 of 36 stars"
 }
 
+test "a hidden tab doesn't use up the notice of damage" {
+  hidden = open_tab("/?ring=tour-1")
+  hidden.hide()
+  tab = open_with_scores(`{"by_code":`, "/?ring=tour-1")
+  expect tab.is_visible(all_lost) and notices(hidden) == 0
+}
+
 test "when storage is full, the sound scores show, and a win doesn't tell of the damage again" {
   tab = open_blank_tab()
   tab.store(:local, key, `{"by_code":{"tour-3":7,"tour-2":{"skips":1,"stars":3}}}`)
@@ -193,4 +200,9 @@ test "a score is read whatever comes before and after it" (
 ) {
   entry = "\"easy-7\" : {json.pretty(json.encode(score))}"
   expect read_scores("{before}{entry}{after}").by_code.get("easy-7") == score
+}
+
+test "deeply nested damage doesn't hold the page up" {
+  text = `"tour-1":{`.repeat(50_000) + `}`.repeat(50_000) + `"tour-2":{"skips":1,"stars":3}`
+  expect text_of(open_with_scores(text, "/?ring=tour-2"), "#best") == "1"
 }

@@ -1,6 +1,7 @@
 #!/usr/bin/env -S python3 -B
 """Back and Forward may bring a whole page out of the browser's cache, as it was, without loading it."""
 from support.chromium import open_tab
+from support.kept_games import SHADED, keep
 
 
 def go_back(tab):
@@ -31,3 +32,10 @@ with open_tab() as tab:
     tab.visit("/?ring=tour-1")
     go_back(tab)
     assert tab.text(".next .name") == awaited != "Red"
+
+    # Coming back opens its ring, so the oldest of 21 other games goes.
+    tab.visit("/?ring=tour-1")
+    for seed in range(20):
+        keep(tab, f"easy-{seed}", [SHADED])
+    go_back(tab)
+    tab.wait_until("document.querySelector('.toasts').textContent.includes('Pointing Fingers')")

@@ -1,5 +1,7 @@
-import test_tabs { css, open_tab, wait }
-import ./helpers { is_won, skips, step_through, text_of, title, values }
+import test_tabs { BrowserTab, css, open_tab, wait }
+import ./helpers {
+  has_stars, is_won, next_card, open_paused, picked_up, skips, step_through, text_of, title, values,
+}
 
 with test_tabs
 
@@ -23,6 +25,20 @@ test "a broken link says so, and opens another ring" {
   expect title(tab) == "A Small Quarrel" and tab.address() == "/?ring=tour-1"
 }
 
+test "on arrival, damaged scores are told first, then a broken link, and then a kept game" {
+  tab = open_paused("tour-1")
+  tab.press("s")
+  tab.store(:local, "liars-carousel.records", "?", is_heard: false)
+  tab.visit("/?ring=tour-99")
+
+  // The newest notice is at the top.
+  told = tab.texts(css(".toast")).reversed()
+  expect told.size == 3
+  for i, words in ["scores were damaged", "doesn’t lead to a ring", picked_up] {
+    expect told[i].contains(words)
+  }
+}
+
 test "a win leads on to the next ring, and Back returns" {
   tab = open_tab("/")
   step_through(tab, "-o")
@@ -34,13 +50,16 @@ test "a win leads on to the next ring, and Back returns" {
   expect title(tab) == "A Small Quarrel" and values(tab) == "TTF"
 }
 
-test "winning a dealt ring leads on to another of its level" {
-  tab = open_tab("/?ring=easy-0")
+fn win_by_hints(tab: BrowserTab) {
   while not is_won(tab) {
     tab.press("h")
     step_through(tab, if text_of(tab, "#hint").starts_with("Skip") { "-" } else { "o" })
   }
+}
 
+test "winning a dealt ring leads on to another of its level" {
+  tab = open_tab("/?ring=easy-0")
+  win_by_hints(tab)
   wait(1s)
   tab.click("Next ring")
   expect title(tab) == "Easy Deal" and not is_won(tab)
@@ -50,4 +69,17 @@ test "winning a dealt ring leads on to another of its level" {
   expect tab.count(css("#best")) == 0
   tab.back()
   expect text_of(tab, "#best") == "2"
+}
+
+test "the ring of the day leads on to a Hard Deal, and Back returns to its start" {
+  tab = open_paused("day-2027-01-09")
+  start = values(tab)
+  win_by_hints(tab)
+  expect skips(tab) == "3" and has_stars(tab, 2)
+  wait(1s)
+  tab.click("Next ring")
+  expect title(tab) == "Hard Deal" and values(tab).size == 7 and text_of(tab, "#par") == "3"
+  tab.back()
+  expect title(tab) == "The Ring of the Day" and text_of(tab, "#best") == "3"
+  expect values(tab) == start and next_card(tab) == "Red" and tab.count(css(".mark")) == 0
 }

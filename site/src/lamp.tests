@@ -1,5 +1,5 @@
 import test_tabs { BrowserTab, css, open_tab, wait }
-import ./helpers { is_shaded, step_through }
+import ./helpers { is_shaded, next_card, open_paused, press_keys, skips, step_through, text_of }
 
 with test_tabs
 
@@ -18,6 +18,19 @@ test "the lamp points at the card that it has just visited, and turns evenly tow
   tab.click("Run")
   wait(750ms)
   expect 132.0 < angle(tab) <= 135.0
+}
+
+test "a review has a lamp of its own, and leaves the game's where it was" {
+  tab = open_paused("tour-2")
+  press_keys(tab, "ss")
+  expect angle(tab) == 90.0
+  press_keys(tab, "vwp")
+  tab.set_frame_rate(10)
+  expect test_tabs.becomes_true(1m, () => text_of(tab, ".tally") == "4/4")
+  tab.press("escape")
+  expect skips(tab) == "2" and next_card(tab) == "Gold" and angle(tab) == 90.0
+  tab.press("b")
+  expect angle(tab) == 27.0
 }
 
 test "no light falls on a skipped card" {

@@ -74,6 +74,15 @@ test "the running lamp's visits are kept, and the game comes back with the shade
   expect not is_shaded(tab) and tab.is_visible("Run")
 }
 
+test "the pause on coming back lasts into the next ring" {
+  tab = open_tab("/?ring=tour-6")
+  tab.press("s")
+  tab.reload()
+  pick(tab, "Bad Neighbors")
+  wait(5s)
+  expect tab.is_visible("Run") and next_card(tab) == "Red" and skips(tab) == "0"
+}
+
 test "each ring keeps its own game, through Back and Forward" {
   tab = open_paused("tour-6")
   tab.click("Skip")

@@ -233,6 +233,14 @@ test "declining to play from here leaves the review as it was" {
   expect tab.screen() == before
 }
 
+test "Space presses neither of the question's buttons" {
+  set_time_limit(120s)
+  tab = reviewed("tour-6", "-o-o-")
+  tab.click("Play from here")
+  tab.press_in(each("Cancel", agree), "space")
+  expect tab.is_visible("Drop 1 visit?")
+}
+
 test "F doesn't ask first, and nor does the button if it would drop nothing" {
   tab = reviewed("tour-6", "-o-o-")
   if each(true, false) {

@@ -100,6 +100,21 @@ test "once there's room again, the whole game is kept at its next change" {
   expect skips(tab) == "2" and next_card(tab) == "Green"
 }
 
+test "full storage is told once each time that it fills, and again on another ring" {
+  tab = open_paused("tour-6")
+  for (is_full, key, count) in [(true, "s", 1), (true, "l", 0), (false, "l", 0), (true, "l", 1)] {
+    tab.set_storage_full(is_full)
+    tab.press(key)
+    expect notices(tab) == count and tab.is_visible(no_room) == (count == 1)
+    wait(1m)
+  }
+
+  pick(tab, "Bad Neighbors")
+  expect notices(tab) == 0
+  tab.press("s")
+  expect tab.is_visible(no_room)
+}
+
 test "scores and a pace that were saved before games were kept still open" {
   tab = open_blank_tab()
   tab.store(:local, "liars-carousel.records", `{"by_code":{"tour-1":{"skips":2,"stars":2}}}`)

@@ -4,7 +4,8 @@ import test_tabs { BrowserTab, css, wait }
 import ./bookmark { Bookmark }
 import ./pencil { Pencil }
 import ./helpers {
-  has_stars, is_won, next_card, notices, open_paused, press_keys, skips, taken_up, text_of,
+  has_stars, is_shaded, is_won, next_card, notices, open_paused, press_keys, skips, taken_up,
+  text_of, wait_for_visits,
 }
 
 with test_tabs
@@ -154,4 +155,48 @@ test "whatever three tabs do, none replaces or drops a kept game that it hasn't 
   }
 
   expect take_ups >= 10 and wins >= 1
+}
+
+test "agreeing to play from here gives way to a game that was kept while the question was up" {
+  first = open_paused("tour-6")
+  press_keys(first, "slslsv")
+  first.click("Play from here")
+  expect first.is_visible("Drop 1 visit?")
+  press_keys(open_paused("tour-6"), "ss")
+  first.click("Yes, drop")
+  expect first.count(css(".banner")) == 0 and first.is_visible("Run")
+  expect skips(first) == "5" and next_card(first) == "Gold" and first.is_visible(taken_up)
+}
+
+test "taking back a reviewed win isn't charged as a hint if it gives way" {
+  first = open_paused("tour-1")
+  press_keys(first, "slv")
+  first.press("escape")
+  open_paused("tour-1").press("s")
+  first.press("u")
+  expect skips(first) == "1" and next_card(first) == "Blue"
+  expect first.is_visible(taken_up) and notices(first) == 1
+  first.press("l")
+  expect has_stars(first, 3)
+}
+
+test "a guess gives way to another tab's" {
+  (first, second) = (open_paused("tour-6"), open_paused("tour-6"))
+  first.click(css("#blue button"))
+  second.click(css("#red button"))
+  expect second.is_visible(taken_up) and second.count(css(".guess")) == 1
+  expect text_of(second, "#blue .guess") == "ends true?"
+}
+
+test "a shaded visit that gives way lifts the shade, though Space is still down" {
+  first = open_paused("tour-6")
+  first.press("s")
+  second = open_paused("tour-6")
+  first.press("l")
+  second.click("Run")
+  second.key_down("space")
+  expect is_shaded(second)
+  wait_for_visits(second, 1)
+  expect second.is_visible("Run") and skips(second) == "1" and next_card(second) == "Gold"
+  expect not is_shaded(second)
 }

@@ -5,6 +5,7 @@ import ./carousel { Carousel }
 import ./commentary { Commentary }
 import ./controls { Controls }
 import ./help { Help }
+import ./keeper
 import ./keys
 import ./ledger { Ledger }
 import ./overlay
@@ -27,10 +28,10 @@ const config = site.Config { base: "./" }
 claim never uses records.add except [play.visit]
 claim never uses play.visit except [play.step, play.circle]
 
-// Only keep and pick_up change the open ring's kept game, and each first looks for one that this
+// Only save and pick_up change the open ring's kept game, and each first looks for one that this
 // tab hasn't shown.
-claim never uses shelf.put except [play.keep]
-claim never uses shelf.remove except [play.keep, play.pick_up, shelf.push_out_oldest]
+claim never uses shelf.put except [keeper.save]
+claim never uses shelf.remove except [keeper.save, play.pick_up, shelf.push_out_oldest]
 
 // Other rings' games go only when a ring is opened.
 claim never uses shelf.push_out_oldest except [play.open, play.pick_up_on_arrival]

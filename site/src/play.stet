@@ -3,6 +3,7 @@ import widgets/toasts
 import ./bookmark { Bookmark }
 import ./booth
 import ./game { Game }
+import ./keeper { Kept }
 import ./music_box
 import ./overlay
 import ./pencil { Pencil }
@@ -24,14 +25,6 @@ pub var ticket = booth.first_ticket()
 pub var current = Game(@ticket.puzzle())
 pub var pencil = Pencil()
 
-// This tab's game as of its last save. The shelf may have another tab's by now.
-var last_kept: Bookmark? = none
-
-tested claim @last_kept == Bookmark.of(@current, @pencil)
-
-// Whether the player has been told that there's no room for this game.
-var is_warned = false
-
 // How far the lamp has come from the last card toward the next, from 0 to 1.
 pub var progress = head_start
 
@@ -47,9 +40,10 @@ fn visit(beam: Beam) {
   @progress = 0.0
 
   // A won game gives up its room before its score needs any.
-  if not keep() { return }
-  music_box.play(tune.notes(@current))
-  if @current.score() is some(score) { records.add(@ticket, score) }
+  save_or_give_way(if_it_stands: () => {
+    music_box.play(tune.notes(@current))
+    if @current.score() is some(score) { records.add(@ticket, score) }
+  })
 }
 
 pub fn toggle_pause() { @is_paused = not @is_paused }
@@ -73,24 +67,24 @@ fn go_back(take_back: pure fn(edit Game)) {
   @is_paused = true
   take_back(edit @current)
   @progress = head_start
-  if not keep() { return }
-  if @current.was_hinted() and not was_hinted {
-    toasts.show("You reviewed that win, so playing on counts as a hint.")
-  }
+  save_or_give_way(if_it_stands: () => {
+    if @current.was_hinted() and not was_hinted {
+      toasts.show("You reviewed that win, so playing on counts as a hint.")
+    }
+  })
 }
 
 pub fn ask_for_hint() {
   @is_paused = true
   @current.ask_for_hint()
-  keep()
+  save_or_give_way()
 }
 
-// Gives none if another tab's game has taken this one's place.
-pub fn stop_for_review() -> Review? {
+pub fn stop_for_review(show: fn(Review)) {
   // A won game's lamp has stopped already, and a pause would last into the next try.
   if not @is_won { @is_paused = true }
   opened = Review.open(edit @current)
-  if keep() { opened } else { none }
+  save_or_give_way(if_it_stands: () => show(opened))
 }
 
 pub fn play_from(moment: Size) {
@@ -98,90 +92,62 @@ pub fn play_from(moment: Size) {
   @is_paused = true
   @current.play_from(moment)
   @progress = head_start
-  keep()
+  save_or_give_way()
 }
 
 pub fn cycle_guess(seat: Seat) {
   if reviewing.is_open { return }
   @pencil.cycle(seat)
-  keep()
+  save_or_give_way()
 }
 
 pub fn restart() {
   @current.restart()
   @progress = head_start
-  keep()
+  save_or_give_way()
 }
 
+// Every move ends here. It's saved, unless another tab has kept a game of this ring since. Then the
+// move gives way: that game replaces this one, and any review closes. So whatever depends on the
+// move goes in `if_it_stands`, and nothing comes after this call.
+fn save_or_give_way(if_it_stands: fn() = do_nothing) {
+  match keeper.save() {
+    :done => if_it_stands()
+    :refused(newer) => {
+      resume(newer)
+      toasts.show("Another tab has played this ring since, so here’s that game instead.")
+    }
+  }
+}
+
+fn do_nothing() {}
+
 pub fn open(chosen: Ticket) {
-  reviewing.close()
   @ticket = chosen
-  @current = Game(chosen.puzzle())
-  @pencil = Pencil()
-  @last_kept = none
-  @is_warned = false
-  @progress = head_start
+  replace_game(Game(chosen.puzzle()), none)
   pick_up()
   make_room()
 }
 
-data Kept { bookmark: Bookmark, game: Game }
-
-// This ring's kept game, if it's sound and isn't the one that this tab last kept or picked up.
-fn unseen_game() -> Kept? {
-  bookmark = try shelf.find(@ticket)
-  if @last_kept == bookmark { return none }
-  Kept { game: try bookmark.game(@current.puzzle), bookmark }
-}
-
 // Whether another tab has kept a game of this ring that isn't the one on this screen.
-pub fn is_overtaken() -> Bool { unseen_game() is not none }
+pub fn is_overtaken() -> Bool { keeper.unseen_game() is not none }
 
-fn take_up(kept: Kept) {
+fn resume(kept: Kept) {
   // Coming back plays no notes, and changes no score.
   claim never uses music_box.play
   claim never uses records.add
 
-  reviewing.close()
-  @current = kept.game
-  @pencil = kept.bookmark.pencil
-  @last_kept = kept.bookmark
-  @is_warned = false
-  @progress = head_start
+  replace_game(kept.game, kept.bookmark)
   @is_paused = true
   shade.release_all()
 }
 
-// Saves the change that has just been made. If that would replace or drop another tab's game, it
-// takes up that game in place of the changed one, and gives false.
-fn keep() -> ignorable Bool {
-  claim before Storage.set(_, _, _) { last unseen_game() returned none }
-
-  // No move saves or drops another ring's game.
-  claim before shelf.put(ring, _) { ring == @ticket }
-  claim before shelf.remove(ring) { ring == @ticket }
-
-  // Only a change is saved, so a tab that has only watched is left alone.
-  latest = Bookmark.of(@current, @pencil)
-  if latest == @last_kept { return true }
-  if unseen_game() is some(newer) {
-    take_up(newer)
-    toasts.show("Another tab has played this ring since, so here’s that game instead.")
-    return false
-  }
-
-  @last_kept = latest
-  if latest is some(unfinished) { save(unfinished) } else { shelf.remove(@ticket) }
-  true
-}
-
-fn save(unfinished: Bookmark) {
-  is_kept = shelf.put(@ticket, unfinished)
-  if not is_kept and not @is_warned {
-    toasts.show("There’s no room to keep this game, but you can play on.", kind: :warning)
-  }
-
-  @is_warned = not is_kept
+fn replace_game(take game: Game, take bookmark: Bookmark?) {
+  reviewing.close()
+  @current = game
+  @pencil = bookmark?.pencil else Pencil()
+  @progress = head_start
+  keeper.start_from(bookmark)
 }
 
 // Swaps a ring that has just opened for its kept game, if it has one.
@@ -189,10 +155,10 @@ fn pick_up() {
   // Coming back plays no notes, and changes no score.
   claim never uses music_box.play
   claim never uses records.add
-  claim before shelf.remove(_) { last unseen_game() returned none }
+  claim before shelf.remove(_) { last keeper.unseen_game() returned none }
 
-  if unseen_game() is some(kept) {
-    take_up(kept)
+  if keeper.unseen_game() is some(kept) {
+    resume(kept)
     toasts.show("Picked up where you left off.", duration: 3s)
   } else if shelf.has(@ticket) {
     shelf.remove(@ticket)
@@ -217,7 +183,7 @@ task pick_up_on_arrival {
   loop {
     await Window.wait_for(["pagehide"])
     await Window.wait_for(["pageshow"])
-    if @last_kept is not none or shelf.has(@ticket) { open(@ticket) } else { make_room() }
+    if keeper.last_kept is not none or shelf.has(@ticket) { open(@ticket) } else { make_room() }
   }
 }
 

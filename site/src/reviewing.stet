@@ -29,9 +29,11 @@ fn stop_lamp_at(place: F64) {
 
 pub fn open() {
   shade.release_all()
-  @review = play.stop_for_review() else return
-  @progress = head_start
-  bring_ring_into_view()
+  play.stop_for_review(opened => {
+    @review = opened
+    @progress = head_start
+    bring_ring_into_view()
+  })
 }
 
 pub fn close() {

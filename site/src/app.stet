@@ -8,6 +8,7 @@ import ./help { Help }
 import ./keeper
 import ./keys
 import ./ledger { Ledger }
+import ./opening
 import ./overlay
 import ./picker { Picker }
 import ./play
@@ -28,13 +29,19 @@ const config = site.Config { base: "./" }
 claim never uses records.add except [play.visit]
 claim never uses play.visit except [play.step, play.circle]
 
-// Only save and pick_up change the open ring's kept game, and each first looks for one that this
-// tab hasn't shown.
+// Only a save, or dropping a damaged game as its ring opens, changes the open ring's kept game, and
+// each first looks for one that this tab hasn't shown.
 claim never uses shelf.put except [keeper.save]
-claim never uses shelf.remove except [keeper.save, play.pick_up, shelf.push_out_oldest]
+claim never uses shelf.remove except [keeper.save, opening.resume_kept_game, shelf.push_out_oldest]
+
+// A game is swapped for another only as a ring opens or a move gives way, and only then does one
+// count as shown without being saved.
+claim never uses play.start_afresh except [opening.open]
+claim never uses play.resume except [opening.open, play.save_or_give_way]
+claim never uses keeper.start_from except [play.replace_game]
 
 // Other rings' games go only when a ring is opened.
-claim never uses shelf.push_out_oldest except [play.open, play.pick_up_on_arrival]
+claim never uses shelf.push_out_oldest except [opening.open, opening.reopen_from_cache]
 
 view Page() {
   <main class="dark" on.keydown={keys.press(event)} on.keyup={keys.release(event)}>

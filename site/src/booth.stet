@@ -2,9 +2,9 @@
 import router
 import widgets/toasts
 import ./dealer { Level }
+import ./opening
 import ./play
 import ./records
-import ./reviewing
 import ./ticket { Ticket, seed_count }
 import ./tour
 
@@ -22,7 +22,7 @@ task follow_address {
   restart on @asked_code
 
   if asked_ticket() is some(asked) {
-    if asked != play.ticket { play.open(asked) }
+    if asked != play.ticket { opening.open(asked) }
     return
   }
 
@@ -33,15 +33,12 @@ task follow_address {
   router.replace("?ring={play.ticket.code()}")
 }
 
+// This is below follow_address, so that a broken link is told of before the game that opens.
+task open_first_ring { opening.open(play.ticket) }
+
 pub fn go_to(chosen: Ticket) {
-  if chosen != play.ticket {
-    router.push("?ring={chosen.code()}")
-    play.open(chosen)
-  } else if play.is_overtaken() {
-    play.open(chosen)
-  } else if play.is_won and not reviewing.is_open {
-    play.restart()
-  }
+  if chosen != play.ticket { router.push("?ring={chosen.code()}") }
+  opening.choose(chosen)
 }
 
 pub fn deal(level: Level) { go_to(:dealt(level, Random.below(seed_count))) }

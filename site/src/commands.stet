@@ -1,4 +1,5 @@
 // Everything that has both a button and a key. They share this, so they can't disagree.
+import ./opening
 import ./play
 import ./reviewing
 import ./shade
@@ -42,7 +43,7 @@ pub fn is_available(command: Command) -> Bool {
 
 pub fn run(command: Command) {
   // No move opens a ring, which could push out another's game.
-  claim never uses play.open
+  claim never uses opening.open
 
   if not is_available(command) { return }
   match command {

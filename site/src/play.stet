@@ -13,7 +13,6 @@ import ./reviewing
 import ./ring { Beam }
 import ./settings
 import ./shade
-import ./shelf
 import ./statement { Seat }
 import ./ticket { Ticket }
 import ./tune
@@ -122,17 +121,14 @@ fn save_or_give_way(if_it_stands: fn() = do_nothing) {
 
 fn do_nothing() {}
 
-pub fn open(chosen: Ticket) {
-  @ticket = chosen
-  replace_game(Game(chosen.puzzle()), none)
-  pick_up()
-  make_room()
+pub fn start_afresh(ring: Ticket) {
+  // A deal can be slow, so the one on the screen isn't made again.
+  fresh = Game(if ring == @ticket { @current.puzzle } else { ring.puzzle() })
+  @ticket = ring
+  replace_game(fresh, none)
 }
 
-// Whether another tab has kept a game of this ring that isn't the one on this screen.
-pub fn is_overtaken() -> Bool { keeper.unseen_game() is not none }
-
-fn resume(kept: Kept) {
+pub fn resume(kept: Kept) {
   // Coming back plays no notes, and changes no score.
   claim never uses music_box.play
   claim never uses records.add
@@ -148,43 +144,6 @@ fn replace_game(take game: Game, take bookmark: Bookmark?) {
   @pencil = bookmark?.pencil else Pencil()
   @progress = head_start
   keeper.start_from(bookmark)
-}
-
-// Swaps a ring that has just opened for its kept game, if it has one.
-fn pick_up() {
-  // Coming back plays no notes, and changes no score.
-  claim never uses music_box.play
-  claim never uses records.add
-  claim before shelf.remove(_) { last keeper.unseen_game() returned none }
-
-  if keeper.unseen_game() is some(kept) {
-    resume(kept)
-    toasts.show("Picked up where you left off.", duration: 3s)
-  } else if shelf.has(@ticket) {
-    shelf.remove(@ticket)
-    toasts.show("This ring’s kept game was damaged, so it starts afresh.", kind: :warning)
-  }
-}
-
-fn make_room() {
-  dropped = shelf.push_out_oldest(@ticket)
-  if dropped.is_empty() { return }
-  names = dropped.map(ring => "{ring.title()} ({ring.series()})").join(", ")
-  notice = "Only {shelf.max_games} other games are kept, so the oldest had to go: {names}."
-  toasts.show(notice, kind: :warning, duration: 10s)
-}
-
-task pick_up_on_arrival {
-  pick_up()
-  make_room()
-
-  // Back and Forward can bring the whole page out of the browser's cache, with its lamp running and
-  // a game that has been played on since.
-  loop {
-    await Window.wait_for(["pagehide"])
-    await Window.wait_for(["pageshow"])
-    if keeper.last_kept is not none or shelf.has(@ticket) { open(@ticket) } else { make_room() }
-  }
 }
 
 task circle {

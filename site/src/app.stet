@@ -27,7 +27,7 @@ const config = site.Config { base: "./" }
 // Only the player's own moves can win. A score is recorded only at a visit to the game in play, and
 // only Light, Skip and the running lamp make one.
 claim never uses records.add except [play.visit]
-claim never uses play.visit except [play.step, play.circle]
+claim never uses play.visit except [play.step, play.run_lamp]
 
 // Only a save, or dropping a damaged game as its ring opens, changes the open ring's kept game, and
 // each first looks for one that this tab hasn't shown.

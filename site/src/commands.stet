@@ -60,7 +60,7 @@ pub fn run(command: Command) {
     :previous_slip => reviewing.go_to(reviewing.review?.previous_slip()?.moment else return)
     :next_slip => reviewing.go_to(reviewing.review?.next_slip()?.moment else return)
     :best_way => reviewing.toggle_best_way()
-    :run_best_way => reviewing.toggle_running()
+    :run_best_way => reviewing.toggle_pause()
     :play_from_here => play.play_from(reviewing.review?.moment else return)
     :close_review => reviewing.close()
   }

@@ -8,7 +8,7 @@ const cone = "M -20 -140 L -100 -430 Q 0 -454 100 -430 L 20 -140 Z"
 pub view Lamp() {
   // This keeps counting up past a whole turn, so that the lamp never swings backward to get home.
   live seats_traveled =
-    F64(scene.game.puzzle.start.lamp + scene.game.turns.size - 1) + scene.progress
+    F64(scene.game.puzzle.start.lamp + scene.game.turns.size - 1) + scene.travel.progress
 
   <defs>
     <radialGradient id="beam" gradientUnits="userSpaceOnUse" cx="0" cy="0" r="450">
@@ -28,7 +28,7 @@ pub view Lamp() {
   }
   <g
     class="lamp"
-    class.paused={scene.is_paused}
+    class.paused={scene.travel.is_paused}
     class.shaded={scene.is_shaded}
     style.rotate="{degrees(@seats_traveled, scene.ring.size())}deg"
   >

@@ -1,4 +1,4 @@
-// The game that's being played, and the lamp's travel between its visits.
+// The game on the screen, and the moves that change it.
 import widgets/toasts
 import ./bookmark { Bookmark }
 import ./booth
@@ -11,24 +11,18 @@ import ./records
 import ./review { Review }
 import ./reviewing
 import ./ring { Beam }
-import ./settings
 import ./shade
 import ./statement { Seat }
 import ./ticket { Ticket }
+import ./travel { Travel, each_frame }
 import ./tune
-
-// The lamp sets off from clear of the last card, with most of the way to the next still to go.
-pub const head_start = 0.3
 
 pub var ticket = booth.first_ticket()
 pub var current = Game(@ticket.puzzle())
 pub var pencil = Pencil()
+pub var travel = Travel(is_paused: Window.matches_media("(prefers-reduced-motion: reduce)"))
 
-// How far the lamp has come from the last card toward the next, from 0 to 1.
-pub var progress = head_start
-
-pub var is_paused = Window.matches_media("(prefers-reduced-motion: reduce)")
-
+pub live is_paused = @travel.is_paused
 pub live is_won = @current.is_won()
 pub live skips = @current.skips()
 pub live par = @current.puzzle.par()
@@ -36,7 +30,7 @@ pub live final_score = @current.score()
 
 fn visit(beam: Beam) {
   @current.visit(beam)
-  @progress = 0.0
+  @travel.point_at_card()
 
   // A won game gives up its room before its score needs any.
   save_or_give_way(if_it_stands: () => {
@@ -45,11 +39,17 @@ fn visit(beam: Beam) {
   })
 }
 
-pub fn toggle_pause() { @is_paused = not @is_paused }
+task run_lamp {
+  run while not @is_won and not @is_paused and overlay.shown is none
+
+  await each_frame(distance => if @travel.advance(distance) { visit(shade.beam) })
+}
+
+pub fn toggle_pause() { @travel.toggle_pause() }
 
 // Each move that's made by hand pauses the lamp, so that it can't run on past what was asked for.
 pub fn step(beam: Beam) {
-  @is_paused = true
+  @travel.pause()
   visit(beam)
 }
 
@@ -63,9 +63,9 @@ fn go_back(take_back: pure fn(edit Game)) {
   claim never uses records.add
 
   was_hinted = @current.was_hinted()
-  @is_paused = true
+  @travel.pause()
   take_back(edit @current)
-  @progress = head_start
+  @travel.stand_clear()
   save_or_give_way(if_it_stands: () => {
     if @current.was_hinted() and not was_hinted {
       toasts.show("You reviewed that win, so playing on counts as a hint.")
@@ -74,23 +74,23 @@ fn go_back(take_back: pure fn(edit Game)) {
 }
 
 pub fn ask_for_hint() {
-  @is_paused = true
+  @travel.pause()
   @current.ask_for_hint()
   save_or_give_way()
 }
 
 pub fn stop_for_review(show: fn(Review)) {
   // A won game's lamp has stopped already, and a pause would last into the next try.
-  if not @is_won { @is_paused = true }
+  if not @is_won { @travel.pause() }
   opened = Review.open(edit @current)
   save_or_give_way(if_it_stands: () => show(opened))
 }
 
 pub fn play_from(moment: Size) {
   reviewing.close()
-  @is_paused = true
+  @travel.pause()
   @current.play_from(moment)
-  @progress = head_start
+  @travel.stand_clear()
   save_or_give_way()
 }
 
@@ -102,7 +102,7 @@ pub fn cycle_guess(seat: Seat) {
 
 pub fn restart() {
   @current.restart()
-  @progress = head_start
+  @travel.stand_clear()
   save_or_give_way()
 }
 
@@ -134,7 +134,7 @@ pub fn resume(kept: Kept) {
   claim never uses records.add
 
   replace_game(kept.game, kept.bookmark)
-  @is_paused = true
+  @travel.pause()
   shade.release_all()
 }
 
@@ -142,18 +142,6 @@ fn replace_game(take game: Game, take bookmark: Bookmark?) {
   reviewing.close()
   @current = game
   @pencil = bookmark?.pencil else Pencil()
-  @progress = head_start
+  @travel.stand_clear()
   keeper.start_from(bookmark)
-}
-
-task circle {
-  run while not @is_won and not @is_paused and overlay.shown is none
-
-  var last_frame = await Window.next_frame()
-  loop {
-    now = await Window.next_frame()
-    @progress += settings.pace.travel(now - last_frame)
-    last_frame = now
-    if @progress >= 1.0 { visit(shade.beam) }
-  }
 }

@@ -18,8 +18,8 @@ pub view ReviewPanel(review: Review) {
     if review.is_on_best_way() {
       <Control
         command={:run_best_way}
-        icon={if reviewing.is_running { icons.pause } else { icons.play }}
-        label={if reviewing.is_running { "Pause" } else { "Run" }}
+        icon={if reviewing.is_paused { icons.play } else { icons.pause }}
+        label={if reviewing.is_paused { "Run" } else { "Pause" }}
       />
     } else {
       <Control command={:next_slip} icon={icons.chevrons_right} label="Next slip"/>
@@ -28,7 +28,7 @@ pub view ReviewPanel(review: Review) {
   </Toolbar>
 
   // A running lamp changes this too often for it to be read aloud.
-  <p id="moment" aria-live={if reviewing.is_running { "off" } else { "polite" }}>
+  <p id="moment" aria-live={if reviewing.is_paused { "polite" } else { "off" }}>
     <Sentence pieces={narration.recap(review)}/>
   </p>
   <dl class="totals">

@@ -1,9 +1,9 @@
 // The review that's open, if there is one, and the lamp's travel in it.
 import ./overlay
-import ./play { head_start }
+import ./play
 import ./review { Review }
-import ./settings
 import ./shade
+import ./travel { Travel, each_frame }
 
 pub var review: Review? = none
 
@@ -12,58 +12,62 @@ tested claim if @review is some(shown) {
   shown.game == play.current and (play.is_paused or play.is_won) and not shade.is_down
 }
 
-pub var progress = head_start
+// This lamp runs only along the best way.
+pub var travel = Travel()
 
-// Whether the lamp is going along the best way by itself.
-pub var is_running = false
-
+pub live is_paused = @travel.is_paused
 pub live is_open = @review is not none
 pub live is_on_best_way = @review?.is_on_best_way() == true
 pub live next_best_beam = @review?.next_best_beam()
-
-// Each move that's made by hand stops the lamp, as it does in play.
-fn stop_lamp_at(place: F64) {
-  @is_running = false
-  @progress = place
-}
 
 pub fn open() {
   shade.release_all()
   play.stop_for_review(opened => {
     @review = opened
-    @progress = head_start
+    @travel.stand_clear()
     bring_ring_into_view()
   })
 }
 
 pub fn close() {
   @review = none
-  @is_running = false
+  @travel.pause()
+}
+
+// Each move that's made by hand pauses the lamp, as it does in play.
+fn stop_between_cards() {
+  @travel.pause()
+  @travel.stand_clear()
 }
 
 pub fn step_back() {
   if edit @review is some(shown) { shown.step_back() }
-  stop_lamp_at(head_start)
+  stop_between_cards()
 }
 
 pub fn step_forward() {
+  @travel.pause()
+  show_next_visit()
+}
+
+fn show_next_visit() {
   if edit @review is some(shown) { shown.step_forward() }
-  stop_lamp_at(0.0)
+  @travel.point_at_card()
 }
 
 pub fn go_to(moment: Size) {
   if edit @review is some(shown) { shown.go_to(moment) }
-  stop_lamp_at(head_start)
+  stop_between_cards()
   bring_ring_into_view()
 }
 
 pub fn toggle_best_way() {
   if edit @review is some(shown) { shown.toggle_best_way() }
-  stop_lamp_at(head_start)
+  stop_between_cards()
   bring_ring_into_view()
 }
 
-pub fn toggle_running() { @is_running = not @is_running }
+pub fn toggle_pause() { @travel.toggle_pause() }
 
 // On a phone, the button that was pressed may be a screen below the ring and its stepping buttons.
 fn bring_ring_into_view() {
@@ -71,17 +75,11 @@ fn bring_ring_into_view() {
   Window.scroll_into_view("stage")
 }
 
-task follow_best_way {
-  run while @is_running and overlay.shown is none
+task run_lamp {
+  run while not @is_paused and overlay.shown is none
 
-  var last_frame = await Window.next_frame()
-  loop {
-    now = await Window.next_frame()
-    @progress += settings.pace.travel(now - last_frame)
-    last_frame = now
-    if @progress >= 1.0 {
-      step_forward()
-      @is_running = @next_best_beam is not none
-    }
-  }
+  await each_frame(distance => if @travel.advance(distance) {
+    show_next_visit()
+    if @next_best_beam is none { @travel.pause() }
+  })
 }

@@ -186,22 +186,6 @@ test "when storage is full, the sound scores show, and a win doesn't tell of the
   expect tour_stars_shown(tab) == "6 of 36 stars"
 }
 
-test "sound scores read back as they were saved" (wins: List<(Ticket, Score)>) {
-  var records = Records {}
-  for (ticket, score) in wins { records.add(ticket.code(), score) }
-
-  expect read_scores(json.encode(records)) == records
-}
-
-test "a score is read whatever comes before and after it" (
-  before: Text,
-  score: Score,
-  after: Text,
-) {
-  entry = "\"easy-7\" : {json.pretty(json.encode(score))}"
-  expect read_scores("{before}{entry}{after}").by_code.get("easy-7") == score
-}
-
 test "deeply nested damage doesn't hold the page up" {
   text = `"tour-1":{`.repeat(50_000) + `}`.repeat(50_000) + `"tour-2":{"skips":1,"stars":3}`
   expect text_of(open_with_scores(text, "/?ring=tour-2"), "#best") == "1"

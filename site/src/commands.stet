@@ -1,30 +1,36 @@
-// Everything that has both a button and a key. They share this, so they can't disagree.
+// Everything that has both a button and a key. Both come to `run`, and differ only before that: the
+// Play from here button may ask first (review_panel.stet), and a win's wait a moment
+// (victory.stet).
 import ./opening
 import ./play
 import ./reviewing
 import ./shade
 
-pub table Command | label: Str                          | key: Str      | is_in_review: Bool {
-  toggle_pause    | "Pause or run the lamp"             | "p"           | false
-  light           | "Light the next card"               | "l"           | false
-  skip            | "Skip the next card"                | "s"           | false
-  step_back       | "Go back one card"                  | "b"           | false
-  undo_skip       | "Undo the last skip"                | "u"           | false
-  hint            | "Trade the third star for a hint"   | "h"           | false
-  restart         | "Restart this ring"                 | "r"           | false
-  review          | "Review (a hint, until you’ve won)" | "v"           | false
-  earlier         | "Step back one visit"               | "left"        | true
-  later           | "Step forward one visit"            | "right"       | true
-  previous_slip   | "Go to the previous slip"           | "shift+left"  | true
-  next_slip       | "Go to the next slip"               | "shift+right" | true
-  best_way        | "Show or leave the best way"        | "w"           | true
-  run_best_way    | "Pause or run the best way"         | "p"           | true
-  play_from_here  | "Play from here, which is a hint"   | "f"           | true
-  close_review    | "Close the review"                  | "escape"      | true
+pub type Mode = playing | reviewing
+
+live mode: Mode = if reviewing.is_open { :reviewing } else { :playing }
+
+pub table Command | label: Str                          | key: Str      | mode: Mode {
+  toggle_pause    | "Pause or run the lamp"             | "p"           | :playing
+  light           | "Light the next card"               | "l"           | :playing
+  skip            | "Skip the next card"                | "s"           | :playing
+  step_back       | "Go back one card"                  | "b"           | :playing
+  undo_skip       | "Undo the last skip"                | "u"           | :playing
+  hint            | "Trade the third star for a hint"   | "h"           | :playing
+  restart         | "Restart this ring"                 | "r"           | :playing
+  review          | "Review (a hint, until you’ve won)" | "v"           | :playing
+  earlier         | "Step back one visit"               | "left"        | :reviewing
+  later           | "Step forward one visit"            | "right"       | :reviewing
+  previous_slip   | "Go to the previous slip"           | "shift+left"  | :reviewing
+  next_slip       | "Go to the next slip"               | "shift+right" | :reviewing
+  best_way        | "Show or leave the best way"        | "w"           | :reviewing
+  run_best_way    | "Pause or run the best way"         | "p"           | :reviewing
+  play_from_here  | "Play from here, which is a hint"   | "f"           | :reviewing
+  close_review    | "Close the review"                  | "escape"      | :reviewing
 }
 
 pub fn is_available(command: Command) -> Bool {
-  if command.is_in_review != reviewing.is_open { return false }
+  if command.mode != @mode { return false }
   match command {
     :toggle_pause | :skip | :hint => not play.is_won
     :light => not play.is_won and not shade.is_down

@@ -1,8 +1,6 @@
-// The Play from here button, and the question that it asks before it cuts a game short.
-import icons { Icon }
+// The question that the Play from here button asks before it cuts a game short.
 import widgets/dialog
-import ./commands
-import ./review { Review }
+import ./overlay
 
 type Half = top | bottom | left | right
 
@@ -19,29 +17,21 @@ fn half_away_from(press: PointerEvent) -> Half {
   if press.client_y < F64(height) / 2.0 { :bottom } else { :top }
 }
 
-pub view PlayFromHere(review: Review) {
-  action ask_first(press: PointerEvent) {
-    skip if running
-
-    at_stake = review.visits_at_stake()
-    if at_stake > 0 {
-      @half = half_away_from(press)
-      is_agreed = await dialog.confirm(
-        "Drop {at_stake.with_noun("visit", "visits")}?",
-        detail: "That can’t be undone.",
-        accept: "Yes, drop",
-        decline: "Cancel",
-        is_destructive: true,
-      )
-      if not is_agreed { return }
-    }
-
-    commands.run(:play_from_here)
-  }
-
-  <button on.click={ask_first(event)}><Icon name={icons.undo_2}/>"Play from here"</button>
+// Gives true if the player agrees.
+pub fn ask_to_drop(visit_count: Size, press: PointerEvent) -> Bool {
+  @half = half_away_from(press)
+  overlay.show(:question)
+  on_exit(() => overlay.close())
+  await dialog.confirm(
+    "Drop {visit_count.with_noun("visit", "visits")}?",
+    detail: "That can’t be undone.",
+    accept: "Yes, drop",
+    decline: "Cancel",
+    is_destructive: true,
+  )
 }
 
+// This has to be drawn all the time, and shows nothing until the question is asked.
 pub view Question() {
   <div class="question half-{@half.name}"><dialog.ConfirmDialog/></div>
 }

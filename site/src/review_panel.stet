@@ -1,8 +1,9 @@
 // What takes the place of the controls while a review is open.
-import icons
-import ./controls { Control, PaceRow, Toolbar }
+import icons { Icon }
+import ./buttons { Control, PaceRow, Toolbar }
+import ./commands
 import ./narration
-import ./question { PlayFromHere }
+import ./question
 import ./review { Review }
 import ./reviewing
 import ./sentence { Sentence }
@@ -55,4 +56,18 @@ pub view ReviewPanel(review: Review) {
   } else {
     <SlipList review={review}/>
   }
+}
+
+// Unlike its key, this asks first, since it can come up under a second tap on Review.
+view PlayFromHere(review: Review) {
+  action ask_first(press: PointerEvent) {
+    skip if running
+
+    at_stake = review.visits_at_stake()
+    if at_stake == 0 or await question.ask_to_drop(at_stake, press) {
+      commands.run(:play_from_here)
+    }
+  }
+
+  <button on.click={ask_first(event)}><Icon name={icons.undo_2}/>"Play from here"</button>
 }

@@ -30,7 +30,7 @@ pub view Victory(score: Score) {
       <button class="primary" autofocus={@takes_presses} on.click={booth.go_to_next()}>
         "Next ring"
       </button>
-      <button on.click={play.restart()}>"Play again"</button>
+      <button on.click={commands.run(:restart)}>"Play again"</button>
       <button on.click={commands.run(:review)}>"Review"</button>
       <button on.click={sharing.copy_challenge(score)}>"Share"</button>
     </fieldset>

@@ -3,6 +3,7 @@
 from support.chromium import open_tab
 
 WIDTH, HEIGHT = 360, 640
+FIVE_SKIP_WIN = "sllllsllslsllsl"  # On tour-6, as in site/src/samples.tests.
 
 
 def set_text_size(tab, pixels):
@@ -33,7 +34,7 @@ def check_win_fits(tab, where):
 
 def check_all_screens(tab, pixels, where):
     # These wins have each remark and a longer heading. The last is made with the page scrolled down.
-    wins = [("tour-1", "sl"), ("tour-1", "hsl"), ("tour-1", "s" * 13 + "l"), ("tour-6", "sllllsllslsllsl")]
+    wins = [("tour-1", "sl"), ("tour-1", "hsl"), ("tour-1", "s" * 13 + "l"), ("tour-6", FIVE_SKIP_WIN)]
     for code, keys in wins:
         tab.visit(f"/?ring={code}")
         tab.press(keys[:-1])

@@ -1,4 +1,4 @@
-import ./game { played_out, trio_game }
+import ./game { quarrel }
 import ./statement { Seat }
 
 fn penciled(seats: [Seat]) -> Pencil {
@@ -10,26 +10,26 @@ fn penciled(seats: [Seat]) -> Pencil {
 
 fn comes_back(visits: List<u8>, guessed: [Seat]) -> Bool {
   bookmark = Bookmark { visits, hint: :unasked, pencil: penciled(guessed) }
-  bookmark.game(trio_game().puzzle) is not none
+  bookmark.game(quarrel("").puzzle) is not none
 }
 
 test "a skip, a hint or a guess makes a game unfinished, until it's won" {
-  expect Bookmark.of(played_out("oooo"), Pencil()) is none
-  expect Bookmark.of(played_out("oooo"), penciled([1, 1, 1])) is none
-  expect Bookmark.of(played_out("oooo"), penciled([1]))?.skips() == 0
-  expect Bookmark.of(played_out("o-o-"), Pencil())?.skips() == 2
-  expect Bookmark.of(played_out("-o"), penciled([1])) is none
+  expect Bookmark.of(quarrel("llll"), Pencil()) is none
+  expect Bookmark.of(quarrel("llll"), penciled([1, 1, 1])) is none
+  expect Bookmark.of(quarrel("llll"), penciled([1]))?.skips() == 0
+  expect Bookmark.of(quarrel("lsls"), Pencil())?.skips() == 2
+  expect Bookmark.of(quarrel("sl"), penciled([1])) is none
 
-  var hinted = trio_game()
+  var hinted = quarrel("")
   hinted.ask_for_hint()
   expect Bookmark.of(hinted, Pencil()) is not none
 }
 
-type TrioSeat = Int where 0 <= it < 3
-type Move = visit(Beam) | back | undo_skip | hint | guess(TrioSeat)
+type QuarrelSeat = Int where 0 <= it < 3
+type Move = visit(Beam) | back | undo_skip | hint | guess(QuarrelSeat)
 
 test "an unfinished game comes back from its text as it was" (moves: List<Move>) {
-  var left = trio_game(), pencil = Pencil()
+  var left = quarrel(""), pencil = Pencil()
   for move in moves {
     match move {
       :visit(beam) => left.visit(beam)
@@ -57,7 +57,7 @@ test "a game that couldn't have been played, or wouldn't have been kept, doesn't
 }
 
 fn sample_text() -> Text {
-  bookmark = Bookmark.of(played_out("o-o-"), penciled([0, 2, 2])) else panic("it's unfinished")
+  bookmark = Bookmark.of(quarrel("lsls"), penciled([0, 2, 2])) else panic("it's unfinished")
   bookmark.write("tour-1")
 }
 

@@ -41,7 +41,7 @@ test "on arrival, damaged scores are told first, then a broken link, and then a 
 
 test "a win leads on to the next ring, and Back returns" {
   tab = open_tab("/")
-  step_through(tab, "-o")
+  step_through(tab, "sl")
   wait(1s)
   tab.press("enter")
   expect title(tab) == "Bad Neighbors" and tab.address() == "/?ring=tour-2"
@@ -53,7 +53,7 @@ test "a win leads on to the next ring, and Back returns" {
 fn win_by_hints(tab: BrowserTab) {
   while not is_won(tab) {
     tab.press("h")
-    step_through(tab, if text_of(tab, "#hint").starts_with("Skip") { "-" } else { "o" })
+    step_through(tab, if text_of(tab, "#hint").starts_with("Skip") { "s" } else { "l" })
   }
 }
 

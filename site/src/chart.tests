@@ -1,7 +1,5 @@
+import ./samples { trio }
 import ./statement { Statement }
-
-// Only seat 0 is true when this is settled.
-const trio = Ring { statements: [:lying(1), :right(2), :both_neighbors_lying] }
 
 fn chart_of(ring: Ring) -> Chart { survey(ring) else panic("the ring has a dead end") }
 

@@ -1,6 +1,6 @@
-// Everything that has both a button and a key. Both come to `run`, and differ only before that: the
-// Play from here button may ask first (review_panel.stet), and a win's wait a moment
-// (victory.stet).
+// Everything that has both a button and a key. Both come to `run`, and differ only before that. The
+// Play from here button may ask first, in review_panel.stet, and the buttons in victory.stet wait a
+// moment before they take presses.
 import ./opening
 import ./play
 import ./reviewing

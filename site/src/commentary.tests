@@ -6,22 +6,22 @@ with test_tabs
 test "the forecast says what the light will do" {
   tab = open_tab("/")
   expect text_of(tab, "#forecast") == "Red’s statement is false, so if lit it will flip to false."
-  step_through(tab, "--")
+  step_through(tab, "ss")
   expect text_of(tab, "#forecast") == "Gold’s statement is false, so if lit it will stay false."
-  step_through(tab, "ooo")
+  step_through(tab, "lll")
   expect text_of(tab, "#forecast") == "Gold’s statement is true, so if lit it will flip to true."
 }
 
 test "a hint pauses the lamp, counts down, and goes once a skip is made" {
   tab = open_tab("/")
-  step_through(tab, "o")
+  step_through(tab, "l")
   tab.click("Run")
   tab.click("Hint")
   wait(5s)
   expect next_card(tab) == "Blue" and text_of(tab, "#hint") == "Light 1 more card, then skip Gold."
-  step_through(tab, "o")
+  step_through(tab, "l")
   expect text_of(tab, "#hint") == "Skip Gold now."
-  step_through(tab, "-")
+  step_through(tab, "s")
   expect tab.count(css("#hint")) == 0
   tab.click("Hint")
   expect text_of(tab, "#hint") == "No more skips are needed. Let the lamp run."
@@ -29,18 +29,18 @@ test "a hint pauses the lamp, counts down, and goes once a skip is made" {
 
 test "a hint says when par has been thrown away" {
   tab = open_tab("/")
-  step_through(tab, "o-")
+  step_through(tab, "ls")
   tab.click("Hint")
   expect text_of(tab, "#hint").ends_with("Par is out of reach from here, but you can finish in 2.")
 }
 
 test "a hint counts every skip so far in the finish that it promises" {
   tab = open_tab("/")
-  step_through(tab, "---")
+  step_through(tab, "sss")
   tab.click("Hint")
   expect text_of(tab, "#hint")
     == "Skip Red now. Par is out of reach from here, but you can finish in 4."
-  step_through(tab, "-o")
+  step_through(tab, "sl")
   expect tab.is_visible("Settled in 4 skips")
 }
 
@@ -54,19 +54,19 @@ test "a dealt ring's tip makes its two promises" {
 test "a hint costs the third star, but only for that try" {
   tab = open_tab("/")
   tab.click("Hint")
-  step_through(tab, "-")
+  step_through(tab, "s")
   tab.click("Undo skip")
-  step_through(tab, "-o")
+  step_through(tab, "sl")
   expect tab.is_visible(css(".award [aria-label='2 of 3 stars']"))
   expect tab.is_visible("That’s par. Do it without a hint for the third star.")
   tab.press("r")
-  step_through(tab, "-o")
+  step_through(tab, "sl")
   expect tab.is_visible(css(".award [aria-label='3 of 3 stars']"))
 }
 
 test "nothing short of a restart wins back the third star, on the screen or in the record" {
   tab = open_tab("/")
-  step_through(tab, "o-")
+  step_through(tab, "ls")
   tab.click("Hint")
   match each("Back", "Undo skip", "Light", "Skip", "Run", "Brisk", "Rings", "How to play") {
     "Rings" => pick(tab, "A Small Quarrel")
@@ -79,7 +79,7 @@ test "nothing short of a restart wins back the third star, on the screen or in t
 
   while not tab.is_disabled("Back") { tab.click("Back") }
 
-  step_through(tab, "-o")
+  step_through(tab, "sl")
   expect skips(tab) == "1" and tab.is_visible(css(".award [aria-label='2 of 3 stars']"))
   tab.click("Rings")
   expect text_of(tab, "#tour-stars") == "2 of 36 stars"
@@ -89,6 +89,6 @@ test "a hint on one ring costs nothing on the next" {
   tab = open_tab("/?ring=tour-2")
   tab.click("Hint")
   pick(tab, "A Small Quarrel")
-  step_through(tab, "-o")
+  step_through(tab, "sl")
   expect tab.is_visible(css(".award [aria-label='3 of 3 stars']"))
 }

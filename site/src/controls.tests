@@ -22,10 +22,10 @@ test "a paused lamp stays put, even in the shade, until it's run again" {
 
 test "a ring can be won a card at a time, with no hurry" {
   tab = open_tab("/")
-  step_through(tab, "-")
+  step_through(tab, "s")
   wait(10s)
   expect next_card(tab) == "Blue" and skips(tab) == "1" and not is_won(tab)
-  step_through(tab, "o")
+  step_through(tab, "l")
   expect is_won(tab)
 }
 
@@ -41,7 +41,7 @@ test "a card can't be lit while the shade is held" {
 test "undoing a skip gives it back, and waits just before that card" {
   tab = open_tab("/")
   expect tab.is_disabled("Undo skip")
-  ride(tab, "o-o")
+  ride(tab, "lsl")
   expect values(tab) == "FTT"
   tab.click("Undo skip")
   wait(5s)
@@ -51,7 +51,7 @@ test "undoing a skip gives it back, and waits just before that card" {
 
 test "going back stops at the start" {
   tab = open_tab("/")
-  step_through(tab, "oo")
+  step_through(tab, "ll")
   tab.click("Back")
   expect values(tab) == "FTF" and next_card(tab) == "Blue"
   tab.press("b")
@@ -81,7 +81,7 @@ test "a key that's held down skips just once" {
 
 test "Light, Skip, Hint, Run and the shade do nothing to a won game" {
   tab = open_tab("/")
-  step_through(tab, "-o")
+  step_through(tab, "sl")
   wait(each(0s, 1s))
   for key in ["l", "s", "h", "p", "space"] { tab.press(key) }
 

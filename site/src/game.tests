@@ -1,88 +1,80 @@
+import ./samples { beams_of }
 import ./tour
-
-// Left alone, this repeats every two laps. Only seat 0 is true when it's settled.
-pub fn trio_game() -> Game {
-  ring = Ring { statements: [:lying(1), :both_neighbors_right, :lying(0)] }
-  start = Position { truths: Truths.of([0, 1]) }
-  Game(Puzzle.of(ring, start) else panic("the trio was refused"))
-}
-
-// Plays a row such as "oo-o", where each dash is a skip.
-pub fn played_out(row: Str) -> Game { continued(trio_game(), row) }
 
 pub fn played_on(stop: tour.Number, row: Str) -> Game {
   continued(Game(tour.stop(stop).puzzle()), row)
 }
 
+// Plays a row on tour-1, A Small Quarrel. Left alone, it repeats every two laps, and "sl" wins it.
+pub fn quarrel(row: Str) -> Game { played_on(1, row) }
+
 fn continued(take start: Game, row: Str) -> Game {
   var game = start
-  for mark in row.chars {
-    game.visit(if mark == '-' { :shaded } else { :lit })
-  }
+  for beam in beams_of(row) { game.visit(beam) }
 
   game
 }
 
 test "left alone, the argument comes full circle" {
-  expect played_out("ooooo").circle_laps() is none
-  expect played_out("oooooo").circle_laps() == 2
-  expect played_out("o".repeat(100)).circle_laps() == 2
+  expect quarrel("lllll").circle_laps() is none
+  expect quarrel("llllll").circle_laps() == 2
+  expect quarrel("l".repeat(100)).circle_laps() == 2
 }
 
 test "a lap in the shade isn't a circle" {
-  expect played_out("---").position == trio_game().position
-  expect played_out("---").circle_laps() is none
+  expect quarrel("sss").position == quarrel("").position
+  expect quarrel("sss").circle_laps() is none
 }
 
-test "one skip settles the trio, and then the lamp stops" {
-  expect not played_out("-").is_won()
-  game = played_out("-o--o")
+test "one skip settles the quarrel, and then the lamp stops" {
+  expect not quarrel("s").is_won()
+  game = quarrel("slssl")
   expect game.is_won() and game.skips() == 1 and game.turns.size == 2
 }
 
 test "a skip counts even if the card wouldn't have changed" {
-  game = played_out("o-")
+  game = quarrel("ls")
   expect game.skips() == 1 and game.best_finish() == 2
 }
 
 test "undoing goes back to just before the latest skip" {
-  var game = played_out("o-o-o")
+  var game = quarrel("lslsl")
   game.undo_skip()
-  expect game == played_out("o-o")
+  expect game == quarrel("lsl")
   game.undo_skip()
-  expect game == played_out("o")
+  expect game == quarrel("l")
   game.undo_skip()
-  expect game == played_out("o")
+  expect game == quarrel("l")
 }
 
 test "going back from a win gives the game as it was, with no hint" {
-  var back = played_out("o-ooooo-o"), undone = played_out("o-ooooo-o")
+  var back = quarrel("lslllllsl"), undone = quarrel("lslllllsl")
   expect back.is_won()
   back.rewind(8)
   undone.undo_skip()
-  expect back == played_out("o-ooooo-") and undone == played_out("o-ooooo")
+  expect back == quarrel("lsllllls") and undone == quarrel("lslllll")
 }
 
 test "a win's review is free until that win is taken back, and a restart forgives it" {
-  var game = played_out("-o")
+  var game = quarrel("sl")
   game.pay_for_review()
   game.rewind(2)
   expect game.score()?.stars == 3
 
   var restarted = copy game
   restarted.restart()
-  expect restarted == trio_game()
+  expect restarted == quarrel("")
 
   game.undo_skip()
-  expect game.hint == :spent and continued(game, "-o").score()?.stars == 2
+  expect game.hint == :spent and continued(game, "sl").score()?.stars == 2
 }
 
 test "copying the best way from a win's review reaches par, with two stars" {
-  expect score_after_review(played_out("----o"), 1, [:lit]) == Score { skips: 1, stars: 2 }
+  expect score_after_review(quarrel("ssssl"), 1, [:lit]) == Score { skips: 1, stars: 2 }
 }
 
 test "rewinding gives back the game as it was" (beams: List<Beam>, kept: u8) {
-  var game = trio_game(), earlier = trio_game()
+  var game = quarrel(""), earlier = quarrel("")
   for i, beam in beams {
     game.visit(beam)
     if i < kept { earlier.visit(beam) }
@@ -93,7 +85,7 @@ test "rewinding gives back the game as it was" (beams: List<Beam>, kept: u8) {
 }
 
 test "following the advice wins with the best score that was left" (beams: List<Beam>) {
-  var game = trio_game()
+  var game = quarrel("")
   for beam in beams { game.visit(beam) }
 
   promised = game.best_finish()

@@ -1,4 +1,5 @@
 import test_tabs { BrowserTab, css, role, wait }
+import ./samples { beams_of }
 
 pub const shade_button = "Hold to shade the lamp"
 
@@ -19,12 +20,12 @@ pub fn wait_for_visits(tab: BrowserTab, count: Int) {
 
 pub fn is_shaded(tab: BrowserTab) -> Bool { tab.count(css(".lamp.shaded")) == 1 }
 
-// Plays a row such as "oo-o" against the running lamp, holding Space for each dash.
+// Plays a row such as "llsl" against the running lamp, holding Space for each skip.
 pub fn ride(tab: BrowserTab, row: Str) {
-  for mark in row.chars {
-    if mark == '-' { tab.key_down("space") }
+  for beam in beams_of(row) {
+    if beam == :shaded { tab.key_down("space") }
     wait_for_visits(tab, 1)
-    if mark == '-' { tab.key_up("space") }
+    if beam == :shaded { tab.key_up("space") }
   }
 }
 
@@ -32,10 +33,10 @@ pub fn skips(tab: BrowserTab) -> Text { text_of(tab, "#skips") }
 
 pub fn is_won(tab: BrowserTab) -> Bool { tab.count(css(".victory")) == 1 }
 
-// Plays a row such as "oo-o" a card at a time, with the Light and Skip buttons.
+// Plays a row such as "llsl" a card at a time, with the Light and Skip buttons.
 pub fn step_through(tab: BrowserTab, row: Str) {
-  for mark in row.chars {
-    tab.click(if mark == '-' { "Skip" } else { "Light" })
+  for beam in beams_of(row) {
+    tab.click(if beam == :shaded { "Skip" } else { "Light" })
   }
 }
 

@@ -12,7 +12,7 @@ fn angle(tab: BrowserTab) -> F64 {
 
 test "the lamp points at the card that it has just visited, and turns evenly toward the next" {
   tab = open_tab("/?ring=tour-2")
-  step_through(tab, "oo")
+  step_through(tab, "ll")
   expect angle(tab) == 90.0 and tab.count(css("#blue .visit.lit")) == 1
   expect (tab.attribute(css("#blue"), "style") else "").contains("left: 85%")
   tab.click("Run")
@@ -35,7 +35,7 @@ test "a review has a lamp of its own, and leaves the game's where it was" {
 
 test "no light falls on a skipped card" {
   tab = open_tab("/")
-  step_through(tab, "-")
+  step_through(tab, "s")
   expect is_shaded(tab)
   tab.click("Run")
   wait(300ms)

@@ -132,7 +132,7 @@ test "a review brings the ring and its stepping buttons onto the screen together
   tab.set_reduced_motion(true)
   tab.add_touch_screen()
   tab.visit("/?ring=tour-12")
-  step_through(tab, "ooo-ooo-o")
+  step_through(tab, "lllslllsl")
 
   var misfits = List<(Int, Int, Text)>()
   for (width, height) in [(320, 448), (320, 568), (390, 700), (480, 300), (568, 320), (800, 380)] {

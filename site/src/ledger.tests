@@ -20,7 +20,7 @@ test "each visit leaves a mark in its lap and its card's row" {
   tab = open_tab("/")
   expect tab.texts(css(".ledger .name")) == ["Red", "Blue", "Gold"]
   expect tab.count(css(".mark")) == 0
-  step_through(tab, "o-o-")
+  step_through(tab, "lsls")
   expect lap_marks(tab, 0) == ["F", "Tx", "T"] and lap_marks(tab, 1) == ["Fx", "", ""]
   expect tab.attribute(css(".cursor"), "x") == "80" and tab.attribute(css(".cursor"), "y") == "34"
   tab.click("Undo skip")
@@ -29,7 +29,7 @@ test "each visit leaves a mark in its lap and its card's row" {
 
 test "old laps slide off the left" {
   tab = open_tab("/")
-  step_through(tab, "o".repeat(37))
+  step_through(tab, "l".repeat(37))
   laps = tab.texts(css(".lap"))
   expect laps.first() == "2" and laps.last() == "13" and tab.count(css(".mark")) == 34
   expect lap_marks(tab, 0) == ["T", "T", "F"] and lap_marks(tab, 11) == ["F", "", ""]
@@ -37,11 +37,11 @@ test "old laps slide off the left" {
 
 test "a circle is pointed out when it closes, until a skip breaks it" {
   tab = open_tab("/")
-  step_through(tab, "ooooo")
+  step_through(tab, "lllll")
   expect tab.count(css("#circle")) == 0
-  step_through(tab, "o")
+  step_through(tab, "l")
   expect text_of(tab, "#circle") == "Full circle! Left alone, this repeats every 2 laps forever."
-  step_through(tab, "-")
+  step_through(tab, "s")
   expect tab.count(css("#circle")) == 0
 }
 
@@ -56,7 +56,7 @@ fn flags(tab: BrowserTab) -> List<(Int, Int)> {
 }
 
 test "only a review marks the slips, up to the moment shown and its next visit" {
-  tab = reviewed("tour-1", "-----")
+  tab = reviewed("tour-1", "sssss")
   expect flags(tab) == [(0, 1)] and lap_marks(tab, 0) == ["Tx", "", ""]
   for _ in 0..2 { tab.click("Step forward") }
 
@@ -69,7 +69,7 @@ test "only a review marks the slips, up to the moment shown and its next visit" 
 
 test "a slip's flag slides off the left with its lap" {
   set_time_limit(120s)
-  tab = reviewed("tour-1", "o-" + "o".repeat(34))
+  tab = reviewed("tour-1", "ls" + "l".repeat(34))
   for _ in 0..34 { tab.press("right") }
 
   expect flags(tab).has((0, 1))

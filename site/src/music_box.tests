@@ -6,6 +6,6 @@ test "a game can be played with the music on" with test_tabs {
   expect tab.attribute("Music", "aria-pressed") == "false"
   tab.click("Music")
   expect tab.attribute("Music", "aria-pressed") == "true"
-  step_through(tab, "oooooo-o")
+  step_through(tab, "llllllsl")
   expect is_won(tab)
 }

@@ -22,7 +22,7 @@ test "the lamp waits while the dialog is open, and the shade doesn't stick" {
 
 test "picking a ring leaves the last one's skips and hint behind" {
   tab = open_tab("/")
-  step_through(tab, "o-")
+  step_through(tab, "ls")
   tab.click("Hint")
   pick(tab, "Mob Rule")
   expect title(tab) == "Mob Rule" and tab.count(css("dialog")) == 0
@@ -51,10 +51,10 @@ test "two people get the same ring of the day" {
 
 test "picking the ring that's already open keeps a game in progress, and restarts a won one" {
   tab = open_tab("/")
-  step_through(tab, "-")
+  step_through(tab, "s")
   pick(tab, "A Small Quarrel")
   expect skips(tab) == "1"
-  step_through(tab, "o")
+  step_through(tab, "l")
   pick(tab, "A Small Quarrel")
   expect skips(tab) == "0"
 }
@@ -72,8 +72,8 @@ test "the ring of the day goes by the player's own date" {
 test "unfinished games are listed by their latest change, and choosing one opens it" {
   set_time_limit(120s)
   tab = open_paused("easy-3")
-  step_through(tab, "-")
-  step_through(open_paused("day-2027-01-09"), "-o-")
+  step_through(tab, "s")
+  step_through(open_paused("day-2027-01-09"), "sls")
   open_paused("tour-8").click("Hint")
   (easy, daily, tour_stop) = (
     "No. 3 Easy Deal 1 skip",
@@ -81,7 +81,7 @@ test "unfinished games are listed by their latest change, and choosing one opens
     "Ring 8 of 12 Mob Rule 0 skips",
   )
   expect unfinished(tab) == [tour_stop, daily, easy]
-  step_through(tab, "o")
+  step_through(tab, "l")
   expect unfinished(tab) == [easy, tour_stop, daily]
 
   tab.click("Rings")
@@ -94,10 +94,10 @@ test "unfinished games are listed by their latest change, and choosing one opens
 
 test "choosing the ring that's already open takes up another tab's later game of it" {
   tab = open_paused("tour-1")
-  step_through(tab, each("o", "-", "-o"))
+  step_through(tab, each("l", "s", "sl"))
   other = open_paused("tour-1")
   other.click("Restart")
-  step_through(other, "---")
+  step_through(other, "sss")
   tab.click("Rings")
   tab.click(css(".unfinished"))
   expect skips(tab) == "3" and tab.is_visible(picked_up)

@@ -11,7 +11,7 @@ fn guesses(tab: BrowserTab) -> List<Text> { tab.texts(css(".guess")) }
 
 test "a reload brings the game back paused, with its guesses and its earlier visits" {
   tab = open_paused("tour-6")
-  step_through(tab, "oo-ooo")
+  step_through(tab, "llslll")
   tab.click(css("#blue button"))
   tab.reload()
   expect tab.is_visible(picked_up)
@@ -34,11 +34,11 @@ test "a hint comes back showing, and counts until the ring is played again" {
   tab.click("Hint")
   tab.reload()
   expect text_of(tab, "#hint") == "Skip Red now."
-  step_through(tab, "-o")
+  step_through(tab, "sl")
   expect tab.is_visible("Settled in 1 skip") and has_stars(tab, 2)
   wait(1s)
   tab.click("Play again")
-  step_through(tab, "-o")
+  step_through(tab, "sl")
   expect has_stars(tab, 3)
 }
 
@@ -48,13 +48,13 @@ test "a hint that has been used comes back hidden, and still counts" {
 
   tab.reload()
   expect tab.count(css("#hint")) == 0 and skips(tab) == "0"
-  step_through(tab, "-o")
+  step_through(tab, "sl")
   expect has_stars(tab, 2)
 }
 
 test "a game that has only been watched isn't kept" {
   tab = open_paused("tour-6")
-  step_through(tab, "oooo")
+  step_through(tab, "llll")
   tab.reload()
   expect values(tab) == "TFTFT" and next_card(tab) == "Red" and notices(tab) == 0
   wait_for_visits(tab, 1)
@@ -63,7 +63,7 @@ test "a game that has only been watched isn't kept" {
 
 test "the running lamp's visits are kept, and the game comes back with the shade up" {
   tab = open_tab("/?ring=tour-6")
-  ride(tab, "o-o")
+  ride(tab, "lsl")
   left = values(tab)
   pick(tab, "Mob Rule")
   tab.key_down("space")
@@ -99,10 +99,10 @@ test "each ring keeps its own game, through Back and Forward" {
 }
 
 test "Next ring, and an address that names no ring, pick up a kept game too" {
-  step_through(open_paused("tour-2"), "-")
+  step_through(open_paused("tour-2"), "s")
   tab = open_tab("/")
   expect title(tab) == "A Small Quarrel" and skips(tab) == "0"
-  step_through(tab, "-o")
+  step_through(tab, "sl")
   wait(1s)
   tab.click("Next ring")
   for each_tab in [tab, open_tab("/")] {
@@ -114,9 +114,9 @@ test "Next ring, and an address that names no ring, pick up a kept game too" {
 test "a win ends the kept game, guesses and all" {
   tab = open_paused("tour-6")
   tab.click(css("#blue button"))
-  step_through(tab, "-o-")
+  step_through(tab, "sls")
   tab.reload()
-  step_through(tab, "oooo-o")
+  step_through(tab, "llllsl")
   expect tab.is_visible("Settled in 3 skips") and has_stars(tab, 3)
   tab.click(css("#red button"))
   tab.reload()

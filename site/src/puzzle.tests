@@ -1,6 +1,5 @@
+import ./samples { trio }
 import ./statement { Truths }
-
-const trio = Ring { statements: [:lying(1), :right(2), :both_neighbors_lying] }
 
 fn trio_puzzle() -> Puzzle {
   Puzzle.of(trio, Position { truths: Truths.of([1]), lamp: 1 }) else panic("the trio was refused")

@@ -7,7 +7,7 @@ with test_tabs
 test "a record improves, never gets worse, and outlasts a reload" {
   tab = open_tab("/")
   expect tab.count(css("#best")) == 0
-  for (row, best) in [("----o", "4"), ("-o", "1"), ("----o", "1")] {
+  for (row, best) in [("ssssl", "4"), ("sl", "1"), ("ssssl", "1")] {
     tab.press("r")
     step_through(tab, row)
     expect text_of(tab, "#best") == best
@@ -20,7 +20,7 @@ test "a record improves, never gets worse, and outlasts a reload" {
 test "a hinted win can lower the best skips, but never takes a star away" {
   tab = open_tab("/")
   for (is_hinted, row, best, stars) in [
-    (false, "----o", "4", 1), (true, "-o", "1", 2), (false, "-o", "1", 3), (true, "-o", "1", 3),
+    (false, "ssssl", "4", 1), (true, "sl", "1", 2), (false, "sl", "1", 3), (true, "sl", "1", 3),
   ] {
     tab.press("r")
     if is_hinted { tab.press("h") }
@@ -32,14 +32,14 @@ test "a hinted win can lower the best skips, but never takes a star away" {
 }
 
 test "a return visit opens the first ring that hasn't been won" {
-  step_through(open_tab("/"), "-o")
+  step_through(open_tab("/"), "sl")
   expect title(open_tab("/")) == "Bad Neighbors"
 }
 
 test "wins in two tabs are both kept, and their stars add up" {
   (first, second) = (open_tab("/?ring=tour-1"), open_tab("/?ring=tour-2"))
-  step_through(first, "----o")
-  step_through(second, "o-o")
+  step_through(first, "ssssl")
+  step_through(second, "lsl")
   first.click("Rings")
   expect text_of(first, "#tour-stars") == "4 of 36 stars"
   expect first.count(css(".stub:nth-child(1) .earned")) == 1
@@ -50,7 +50,7 @@ test "damaged records don't stop the game" {
   tab = open_tab("/")
   tab.store(:local, "liars-carousel.records", `{"by_code":{"tour-1":{"skips":-1,"stars":9}}}`)
   tab.reload()
-  step_through(tab, "-o")
+  step_through(tab, "sl")
   expect text_of(tab, "#best") == "1"
 }
 

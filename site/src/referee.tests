@@ -66,7 +66,7 @@ fn refereed_visit(tab: BrowserTab, is_skip: Bool) {
   var expected = copy before.values
   if not is_skip { expected[seat] = before.is_so(seat) }
 
-  step_through(tab, if is_skip { "-" } else { "o" })
+  step_through(tab, if is_skip { "s" } else { "l" })
   expect look(tab).values == expected
   expect is_won(tab) or next_card(tab) == before.names[(seat + 1) % before.names.size]
   check_standings(tab)

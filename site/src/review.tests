@@ -1,6 +1,7 @@
 import ./chart { fewest_skips }
-import ./game { played_on, played_out }
+import ./game { played_on, quarrel }
 import ./ring { Position }
+import ./samples { five_skip_win }
 
 fn review_of(take played: Game) -> Review {
   var game = played
@@ -8,15 +9,15 @@ fn review_of(take played: Game) -> Review {
 }
 
 test "a review opens just before the first slip, or at the start" {
-  review = review_of(played_on(6, "-oooo-oo-o-oo-o"))
+  review = review_of(played_on(6, five_skip_win))
 
   // Any moment before a reviewed win is a game that has been reviewed before winning.
-  expect review.shown() == review_of(played_on(6, "-oooo")).game and review.lost() == 2
-  expect review_of(played_out("-o")).shown() == review_of(played_out("")).game
+  expect review.shown() == review_of(played_on(6, "sllll")).game and review.lost() == 2
+  expect review_of(quarrel("sl")).shown() == review_of(quarrel("")).game
 }
 
 test "it goes from slip to slip, and never to the one that it's already before" {
-  var review = review_of(played_out("-----"))
+  var review = review_of(quarrel("sssss"))
   expect review.slips.map(slip => slip.moment) == [1, 2, 4]
   expect review.previous_slip() is none and review.next_slip()?.moment == 2
   review.go_to(3)
@@ -44,7 +45,7 @@ test "stepping goes through every visit, and stops at each end" (beams: List<Bea
 }
 
 test "a review counts as a hint before a win, and is free after one" {
-  var unwon = played_out("-"), won = played_out("-o"), hinted = played_out("-")
+  var unwon = quarrel("s"), won = quarrel("sl"), hinted = quarrel("s")
   hinted.ask_for_hint()
   _ = Review.open(edit unwon)
   _ = Review.open(edit won)

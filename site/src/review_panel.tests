@@ -4,6 +4,7 @@ import ./helpers {
   has_stars, is_shaded, is_won, next_card, open_paused, pick, press_keys, review_early, reviewed,
   ride, skips, slips_listed, step_through, text_of, totals, unfinished, values,
 }
+import ./samples { five_skip_win }
 
 with test_tabs
 
@@ -13,7 +14,7 @@ fn shows_a_win(tab: BrowserTab) -> Bool {
   tab.count(css(".victory, .stars, .confetti, .festive")) > 0 or tab.is_visible("Share")
 }
 
-// Steps to the end, and gives the visits as a row such as "oo-o".
+// Steps to the end, and gives the visits as a row such as "llsl".
 fn step_to_end(tab: BrowserTab) -> Text {
   var row = ""
   while not tab.is_disabled("Step forward") {
@@ -23,7 +24,7 @@ fn step_to_end(tab: BrowserTab) -> Text {
     is_skip = skips(tab) != before
     expect words
       == "Next, the best way {if is_skip { "skips" } else { "lights" }} {card}. This isn’t your game."
-    row.add(if is_skip { "-" } else { "o" })
+    row.add(if is_skip { "s" } else { "l" })
   }
 
   row
@@ -31,13 +32,13 @@ fn step_to_end(tab: BrowserTab) -> Text {
 
 test "the best way's end is no win, and leaving it returns to where it began" {
   tab = open_paused("tour-1")
-  step_through(tab, "--o-o")
+  step_through(tab, "sslsl")
   expect tab.is_visible("Settled in 3 skips") and shows_a_win(tab)
   tab.press("v")
   expect slips_listed(tab) == ["1 Blue wasted skip 2"]
   tab.click("Show the best way")
   expect text_of(tab, ".banner") == "Best way, not your game"
-  expect step_to_end(tab) == "o"
+  expect step_to_end(tab) == "l"
   expect values(tab) == "TFF" and text_of(tab, ".tally") == "3/3" and skips(tab) == "1"
   expect not shows_a_win(tab) and tab.count(css(".slip")) == 0
   expect tab.count(css(".mark")) == 2 and tab.count(css(".mark .best-way")) == 1
@@ -50,12 +51,12 @@ test "the best way's end is no win, and leaving it returns to where it began" {
 }
 
 test "the best way takes light first on a tie, and the game is untouched by any of it" {
-  tab = reviewed("tour-6", "-o-o-")
+  tab = reviewed("tour-6", "slsls")
   expect totals(tab) == "Par 3 Slips 1 Lost 3 Best finish 6"
   expect slips_listed(tab) == ["1 Pink wasted skip 3"]
   tab.click("Step forward")
   tab.click("Show the best way")
-  expect step_to_end(tab) == "o--oooo-o" and values(tab) == "TTTTF" and skips(tab) == "6"
+  expect step_to_end(tab) == "lssllllsl" and values(tab) == "TTTTF" and skips(tab) == "6"
   tab.click("Leave the best way")
   for key in ["space", "s", "h", "r"] { tab.press(key) }
 
@@ -92,7 +93,7 @@ test "the best way runs at the chosen pace, works its own shade, and stops at it
 
 test "a running best way waits for a pause, a step or a dialog, and goes no further back than it began" {
   set_time_limit(120s)
-  tab = reviewed("tour-6", "-o-o-")
+  tab = reviewed("tour-6", "slsls")
   for key in ["w", "p"] { tab.press(key) }
 
   wait(100ms)
@@ -107,7 +108,7 @@ test "a running best way waits for a pause, a step or a dialog, and goes no furt
 }
 
 test "choosing a slip leaves the best way, and a review that's opened again isn't running" {
-  tab = reviewed("tour-6", "-o-o-")
+  tab = reviewed("tour-6", "slsls")
   for key in ["left", "w", "p"] { tab.press(key) }
 
   if each(true, false) {
@@ -121,7 +122,7 @@ test "choosing a slip leaves the best way, and a review that's opened again isn'
 }
 
 test "playing from before a slip can better Best, but only playing again earns the third star" {
-  tab = reviewed("tour-6", "-oooo-oo-o-oo-o")
+  tab = reviewed("tour-6", five_skip_win)
   expect tab.is_visible("Playing from here counts as a hint.")
   tab.click("Play from here")
   for _ in 0..2 {
@@ -131,22 +132,22 @@ test "playing from before a slip can better Best, but only playing again earns t
     tab.reload()
   }
 
-  step_through(tab, "o-o-o")
+  step_through(tab, "lslsl")
   expect tab.is_visible("Settled in 3 skips") and has_stars(tab, 2) and text_of(tab, "#best") == "3"
   wait(1s)
   tab.click("Play again")
-  step_through(tab, "-o-oooo-o")
+  step_through(tab, "slsllllsl")
   expect has_stars(tab, 3)
 }
 
 test "playing from the start of a perfect win is paused, kept and a hint, and the record stands" {
   tab = open_tab("/")
-  ride(tab, "-o")
+  ride(tab, "sl")
   for key in ["v", "f"] { tab.press(key) }
 
   wait(5s)
   expect next_card(tab) == "Red" and unfinished(tab) == ["Ring 1 of 12 A Small Quarrel 0 skips"]
-  step_through(tab, "-o")
+  step_through(tab, "sl")
   expect has_stars(tab, 2)
   tab.click("Rings")
   expect text_of(tab, "#tour-stars") == "3 of 36 stars"
@@ -168,7 +169,7 @@ test "playing from here keeps the guesses and puts a hint away, and isn't offere
 }
 
 // One more Light would win tour-6.
-const nearly_won = "sllllsllslslls"
+const nearly_won = five_skip_win[..five_skip_win.size - 1]
 
 // Taps this point of the screen, whatever is there.
 fn tap_at(tab: BrowserTab, x: F64, y: F64) {
@@ -216,7 +217,7 @@ test "tapping Review three times over doesn't cut the game short" {
 
 test "declining to play from here leaves the review as it was" {
   set_time_limit(120s)
-  tab = reviewed("tour-6", "-o-o-")
+  tab = reviewed("tour-6", "slsls")
   before = tab.screen()
   tab.press_in("Play from here", "enter")
   expect tab.is_visible("Drop 1 visit?")
@@ -235,14 +236,14 @@ test "declining to play from here leaves the review as it was" {
 
 test "Space presses neither of the question's buttons" {
   set_time_limit(120s)
-  tab = reviewed("tour-6", "-o-o-")
+  tab = reviewed("tour-6", "slsls")
   tab.click("Play from here")
   tab.press_in(each("Cancel", agree), "space")
   expect tab.is_visible("Drop 1 visit?")
 }
 
 test "F doesn't ask first, and nor does the button if it would drop nothing" {
-  tab = reviewed("tour-6", "-o-o-")
+  tab = reviewed("tour-6", "slsls")
   if each(true, false) {
     tab.press("f")
     expect skips(tab) == "2"

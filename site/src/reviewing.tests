@@ -4,12 +4,13 @@ import ./helpers {
   has_stars, is_shaded, is_won, next_card, open_paused, pick, picked_up, review_early, reviewed,
   ride, skips, step_through, text_of, title, totals, unfinished, values, wait_for_visits,
 }
+import ./samples { five_skip_win }
 
 with test_tabs
 
 test "a win over par is gone over from its first slip, and Close shows the win again" {
   tab = open_paused("tour-6")
-  step_through(tab, "-oooo-oo-o-oo-o")
+  step_through(tab, five_skip_win)
   expect tab.is_visible("Settled in 5 skips") and has_stars(tab, 2)
   wait(1s)
   tab.click("Review")
@@ -32,19 +33,19 @@ test "a win over par is gone over from its first slip, and Close shows the win a
 
 test "a review before a win counts as a hint, even after a reload, and shows no hint's words" {
   tab = open_paused("tour-6")
-  step_through(tab, "o".repeat(12))
+  step_through(tab, "l".repeat(12))
   tab.click(review_early)
   expect values(tab) == "TFTFT" and next_card(tab) == "Red" and tab.count(css(".mark, #hint")) == 0
   if each(true, false) { tab.click("Close") }
   tab.reload()
   expect tab.is_visible(picked_up) and tab.count(css("#hint, .banner")) == 0
   expect next_card(tab) == "Gold" and skips(tab) == "0"
-  step_through(tab, "oooooo-o-oo-o")
+  step_through(tab, "llllllslsllsl")
   expect tab.is_visible("Settled in 3 skips") and has_stars(tab, 2)
 }
 
 test "a review after a win is free, and its last moment isn't a second win" {
-  tab = reviewed("tour-1", "-o")
+  tab = reviewed("tour-1", "sl")
   expect tab.is_disabled("Step back") and tab.is_visible("There are no slips.")
   expect tab.is_visible("Play from here")
   for _ in 0..2 { tab.click("Step forward") }
@@ -65,13 +66,13 @@ test "Restart forgives a review" {
   wait(1s)
   tab.press("escape")
   tab.click("Restart")
-  step_through(tab, "-o")
+  step_through(tab, "sl")
   expect has_stars(tab, 3)
 }
 
 test "a review stops the lamp and lifts the shade, and the game comes back paused" {
   tab = open_tab("/?ring=tour-6")
-  ride(tab, "oo")
+  ride(tab, "ll")
   tab.key_down("space")
   tab.press("v")
   tab.key_repeat("space")
@@ -84,7 +85,7 @@ test "a review stops the lamp and lifts the shade, and the game comes back pause
 
 test "looking at a win leaves the lamp running for the next try" {
   tab = open_tab("/")
-  ride(tab, "-o")
+  ride(tab, "sl")
   for key in ["v", "escape", "r"] { tab.press(key) }
 
   wait_for_visits(tab, 1)
@@ -93,7 +94,7 @@ test "looking at a win leaves the lamp running for the next try" {
 test "the game's keys, its cards and choosing its ring do nothing to it in a review" {
   tab = open_paused("tour-1")
   tab.click(css("#red button"))
-  step_through(tab, each("--", "--o-o"))
+  step_through(tab, each("ss", "sslsl"))
   if not is_won(tab) { tab.click("Hint") }
   wait(1s)
   (before, kept) = (tab.screen(), tab.stored(:local, "liars-carousel.game.tour-1"))
@@ -111,7 +112,7 @@ test "the game's keys, its cards and choosing its ring do nothing to it in a rev
 }
 
 test "the arrows step, even when they're held, and with Shift they go from slip to slip" {
-  tab = reviewed("tour-1", "-----")
+  tab = reviewed("tour-1", "sssss")
   expect tab.is_focused("Step forward")
   for (key, count) in [("shift+right", 2), ("shift+right", 4), ("left", 3), ("shift+left", 2)] {
     tab.press(key)
@@ -124,7 +125,7 @@ test "the arrows step, even when they're held, and with Shift they go from slip 
 }
 
 test "Escape in a dialog leaves the review open, and another ring closes it" {
-  tab = reviewed("tour-6", "-o-o-")
+  tab = reviewed("tour-6", "slsls")
   tab.click("Rings")
   tab.press("escape")
   expect tab.count(css(".banner")) == 1 and tab.count(css("dialog")) == 0

@@ -13,10 +13,10 @@ const no_room = "There’s no room to keep this game, but you can play on."
 
 test "tabs on different rings keep both games, and damage to one drops it alone" {
   set_time_limit(120s)
-  step_through(open_paused("tour-1"), "-o")
+  step_through(open_paused("tour-1"), "sl")
   (first, second) = (open_paused("tour-6"), open_paused("hard-7"))
-  step_through(first, "-")
-  step_through(second, "o-")
+  step_through(first, "s")
+  step_through(second, "ls")
   first.close()
   second.close()
 
@@ -58,7 +58,7 @@ test "a kept game that couldn't have been played is dropped, and earns no score"
 
 test "a tab that has only watched never drops the other's game" {
   (watcher, player) = (open_tab("/?ring=tour-6"), open_paused("tour-6"))
-  step_through(player, "-")
+  step_through(player, "s")
   player.close()
   wait(5s)
   for button in ["Light", "Back", "Restart"] { watcher.click(button) }
@@ -72,7 +72,7 @@ test "a tab that picks a game up and changes nothing leaves a later one alone" {
   player = open_paused("tour-6")
   player.click("Hint")
   looker = open_paused("tour-6")
-  step_through(player, "-")
+  step_through(player, "s")
   looker.click("Hint")
   looker.reload()
   expect skips(looker) == "1"
@@ -80,22 +80,22 @@ test "a tab that picks a game up and changes nothing leaves a later one alone" {
 
 test "when storage is full, play goes on with one notice, and no older game comes back" {
   tab = open_paused("tour-1")
-  step_through(tab, "-")
+  step_through(tab, "s")
   tab.set_storage_full(true)
   tab.click("Hint")
-  step_through(tab, "--")
+  step_through(tab, "ss")
   expect skips(tab) == "3" and tab.is_visible(no_room) and notices(tab) == 1
   expect not open_tab("/?ring=tour-1").is_visible(picked_up)
-  step_through(tab, "-o")
+  step_through(tab, "sl")
   expect is_won(tab)
 }
 
 test "once there's room again, the whole game is kept at its next change" {
   tab = open_paused("tour-6")
   tab.set_storage_full(true)
-  step_through(tab, "--")
+  step_through(tab, "ss")
   tab.set_storage_full(false)
-  step_through(tab, "o")
+  step_through(tab, "l")
   tab.reload()
   expect skips(tab) == "2" and next_card(tab) == "Green"
 }
@@ -120,7 +120,7 @@ test "scores and a pace that were saved before games were kept still open" {
   tab.store(:local, "liars-carousel.records", `{"by_code":{"tour-1":{"skips":2,"stars":2}}}`)
   tab.store(:local, "liars-carousel.settings", `{"pace":"brisk"}`)
   tab.visit("/?ring=tour-1")
-  step_through(tab, "-")
+  step_through(tab, "s")
   tab.reload()
   expect text_of(tab, "#best") == "2" and tab.texts(css(".pace [aria-pressed=true]")) == ["Brisk"]
 }
@@ -186,7 +186,7 @@ test "a win drops no other ring's game, and the oldest goes only as a ring opens
 
   twenty = listed(count_down(19, 1)) + ["Ring 12 of 12 The Last Word 1 skip"]
   tab.visit("/?ring=tour-1")
-  step_through(tab, "-o")
+  step_through(tab, "sl")
   expect is_won(tab) and unfinished(tab) == twenty and notices(tab) == 0
 
   tab.visit("/?ring=tour-6")
@@ -229,10 +229,10 @@ test "no game is lost with the order of the games, or to a stray key" {
 
 test "a review doesn't jump when another tab plays, and looking or closing saves nothing over it" {
   looker = open_paused("tour-6")
-  step_through(looker, "-")
+  step_through(looker, "s")
   looker.press("v")
   player = open_paused("tour-6")
-  step_through(player, "o-")
+  step_through(player, "ls")
   for key in ["right", "w", "right", "w"] { looker.press(key) }
 
   expect skips(looker) == "1" and next_card(looker) == "Blue"
@@ -240,7 +240,7 @@ test "a review doesn't jump when another tab plays, and looking or closing saves
 
   // The other tab picked up a game that had been reviewed.
   looker.reload()
-  step_through(looker, "oooo-o")
+  step_through(looker, "llllsl")
   expect looker.is_visible("Settled in 3 skips") and has_stars(looker, 2)
 }
 
@@ -250,6 +250,6 @@ test "a review counts as a hint even when there's no room to keep it" {
   for key in ["v", "escape"] { tab.press(key) }
 
   expect tab.is_visible(no_room)
-  step_through(tab, "-o")
+  step_through(tab, "sl")
   expect has_stars(tab, 2)
 }

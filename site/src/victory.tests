@@ -3,15 +3,16 @@ import ./helpers {
   has_stars, is_won, next_card, notices, open_paused, ride, shade_button, skips, step_through,
   taken_up, text_of, unfinished, values, wait_for_visits,
 }
+import ./samples { five_skip_win }
 
 with test_tabs
 
 test "one skip at the right moment wins three stars, and the lamp stops" {
   tab = open_tab("/")
   expect tab.texts(css("#par")) == ["1"]
-  ride(tab, "-")
+  ride(tab, "s")
   expect not is_won(tab) and tab.is_visible(shade_button)
-  ride(tab, "o")
+  ride(tab, "l")
   expect is_won(tab) and values(tab) == "TFF" and tab.texts(css(".tally")) == ["3/3"]
   expect tab.is_visible("Settled in 1 skip") and tab.is_visible(role(:img, "3 of 3 stars"))
   expect tab.is_visible("That’s par. Nobody can do it in fewer.") and tab.count(css(".over")) == 0
@@ -23,7 +24,7 @@ test "one skip at the right moment wins three stars, and the lamp stops" {
 
 test "every card passed in the shade counts, and a sloppy win is told the par" {
   tab = open_tab("/")
-  ride(tab, "----o")
+  ride(tab, "ssssl")
   expect skips(tab) == "4" and tab.count(css("#skips.over")) == 1
   expect tab.is_visible("Settled in 4 skips") and tab.is_visible(role(:img, "1 of 3 stars"))
   expect tab.is_visible("Every card agrees, but it can be done in 1.")
@@ -31,20 +32,20 @@ test "every card passed in the shade counts, and a sloppy win is told the par" {
 
 test "playing again starts the same ring afresh" {
   tab = open_tab("/")
-  ride(tab, "-o")
+  ride(tab, "sl")
   expect tab.is_disabled("Play again")
   wait(1s)
   tab.click("Play again")
   expect not is_won(tab) and skips(tab) == "0" and values(tab) == "TTF"
-  ride(tab, "o")
+  ride(tab, "l")
   expect values(tab) == "FTF"
 }
 
 test "sharing copies the score, and a link to the same ring" {
   (row, score) = each(
-    ("-o", "1 skip (par 1) ★★★"),
-    ("o-ooooo-o", "2 skips (par 1) ★★"),
-    ("----o", "4 skips (par 1) ★"),
+    ("sl", "1 skip (par 1) ★★★"),
+    ("lslllllsl", "2 skips (par 1) ★★"),
+    ("ssssl", "4 skips (par 1) ★"),
   )
   tab = open_tab("/")
   step_through(tab, row)
@@ -75,7 +76,7 @@ fn won(code: Str, row: Str) -> BrowserTab {
 
 test "Back and Undo skip wait as long as the win's other buttons" {
   tab = open_paused("tour-1")
-  step_through(tab, "-o")
+  step_through(tab, "sl")
   buttons = ["Back", "Undo skip", "Play again"]
   wait(650ms)
   expect buttons.all(button => tab.is_disabled(button))
@@ -84,7 +85,7 @@ test "Back and Undo skip wait as long as the win's other buttons" {
 }
 
 test "Back takes back the winning visit, and the win stays in the records" {
-  tab = won("tour-1", "-o")
+  tab = won("tour-1", "sl")
   expect has_stars(tab, 3) and tab.is_visible("Share") and tab.count(css(".confetti")) == 1
   tab.click("Back")
   expect values(tab) == "TTF" and next_card(tab) == "Blue" and text_of(tab, ".tally") == "1/3"
@@ -92,12 +93,12 @@ test "Back takes back the winning visit, and the win stays in the records" {
   expect tab.count(css(".stars, .confetti, .festive")) == 0 and not tab.is_visible("Share")
   expect unfinished(tab) == ["Ring 1 of 12 A Small Quarrel 1 skip"] and stars_in_rings(tab) == 3
 
-  step_through(tab, "o")
+  step_through(tab, "l")
   expect has_stars(tab, 3) and unfinished(tab) == [] and tab.is_disabled("Back")
 }
 
 test "Undo skip reopens a win, which is kept, and can go further back to reach par" {
-  tab = won("tour-6", "-oooo-oo-o-oo-o")
+  tab = won("tour-6", five_skip_win)
   expect tab.is_visible("Settled in 5 skips") and has_stars(tab, 2)
   tab.click("Undo skip")
   for _ in 0..2 {
@@ -109,15 +110,15 @@ test "Undo skip reopens a win, which is kept, and can go further back to reach p
   for _ in 0..3 { tab.click("Undo skip") }
 
   expect values(tab) == "TTFTT" and next_card(tab) == "Red" and skips(tab) == "1"
-  step_through(tab, "o-o-o")
+  step_through(tab, "lslsl")
   expect tab.is_visible("Settled in 3 skips") and has_stars(tab, 3) and text_of(tab, "#best") == "3"
 }
 
 test "a worse win after going back spoils no record" {
   tab = open_paused("tour-1")
-  step_through(tab, "-o")
+  step_through(tab, "sl")
   tab.press("b")
-  step_through(tab, "-o-o")
+  step_through(tab, "slsl")
   expect tab.is_visible("Settled in 3 skips") and has_stars(tab, 2)
   expect text_of(tab, "#best") == "1" and stars_in_rings(tab) == 3
 }
@@ -125,23 +126,23 @@ test "a worse win after going back spoils no record" {
 test "taking back a win doesn't forgive a hint" {
   tab = open_paused("tour-1")
   tab.click("Hint")
-  step_through(tab, "-o")
+  step_through(tab, "sl")
   expect has_stars(tab, 2)
   wait(1s)
   tab.click("Back")
-  step_through(tab, "o")
+  step_through(tab, "l")
   expect has_stars(tab, 2) and notices(tab) == 0
 }
 
 test "a win that's undone to its start is kept only if it has a guess" {
   tab = open_paused("tour-1")
-  step_through(tab, "-o")
+  step_through(tab, "sl")
   tab.press("u")
   expect values(tab) == "TTF" and next_card(tab) == "Red" and tab.count(css(".mark")) == 0
   expect skips(tab) == "0" and text_of(tab, "#best") == "1" and unfinished(tab) == []
 
   tab.click(css("#red button"))
-  step_through(tab, "-o")
+  step_through(tab, "sl")
   expect is_won(tab)
   tab.press("u")
   expect text_of(tab, "#red .guess") == "ends true?"
@@ -161,7 +162,7 @@ test "a win by the running lamp is taken back paused" {
 }
 
 test "after a reload there's no win to take back" {
-  tab = won("tour-1", "-o")
+  tab = won("tour-1", "sl")
   tab.reload()
   tab.click("Pause")
   for key in ["b", "u"] {
@@ -172,7 +173,7 @@ test "after a reload there's no win to take back" {
 }
 
 test "a reviewed win that's taken back can reach par, but only playing again earns the third star" {
-  tab = won("tour-1", "o-ooooo-o")
+  tab = won("tour-1", "lslllllsl")
   for key in ["v", "w", "escape", "u"] { tab.press(key) }
 
   expect tab.texts(css(".toast")).any(notice => notice.contains("playing on counts as a hint"))
@@ -180,7 +181,7 @@ test "a reviewed win that's taken back can reach par, but only playing again ear
   for key in ["u", "b"] { tab.press(key) }
 
   if each(true, false) { tab.reload() }
-  step_through(tab, "-o")
+  step_through(tab, "sl")
   expect has_stars(tab, 2) and text_of(tab, "#best") == "1" and stars_in_rings(tab) == 2
 
   // The review of one try isn't held against the next.
@@ -190,15 +191,15 @@ test "a reviewed win that's taken back can reach par, but only playing again ear
 }
 
 test "taking back a reviewed win leaves its three stars in the records" {
-  tab = won("tour-1", "-o")
+  tab = won("tour-1", "sl")
   for key in ["v", "escape", "b", "l"] { tab.press(key) }
 
   expect has_stars(tab, 2) and stars_in_rings(tab) == 3
 }
 
 test "taking back a win gives way to the other tab's kept game, and the other tab's records stand" {
-  first = won("tour-1", "----o")
-  second = won("tour-1", "-o")
+  first = won("tour-1", "ssssl")
+  second = won("tour-1", "sl")
   second.press("b")
   first.press("u")
   wait(1s)
@@ -208,7 +209,7 @@ test "taking back a win gives way to the other tab's kept game, and the other ta
 }
 
 test "a win can be taken back when storage is full, and its record stands" {
-  tab = won("tour-1", "-o")
+  tab = won("tour-1", "sl")
   tab.set_storage_full(true)
   tab.click("Back")
   expect next_card(tab) == "Blue"

@@ -1,6 +1,6 @@
 import test_tabs { BrowserTab, css, open_tab, wait }
 import ./helpers {
-  has_stars, is_won, next_card, open_paused, picked_up, skips, step_through, text_of, title, values,
+  is_won, next_card, open_paused, picked_up, skips, stars_won, step_through, text_of, title, values,
 }
 
 with test_tabs
@@ -75,7 +75,7 @@ test "the ring of the day leads on to a Hard Deal, and Back returns to its start
   tab = open_paused("day-2027-01-09")
   start = values(tab)
   win_by_hints(tab)
-  expect skips(tab) == "3" and has_stars(tab, 2)
+  expect skips(tab) == "3" and stars_won(tab) == 2
   wait(1s)
   tab.click("Next ring")
   expect title(tab) == "Hard Deal" and values(tab).size == 7 and text_of(tab, "#par") == "3"

@@ -1,5 +1,5 @@
 import test_tabs { css, open_tab, role, wait }
-import ./helpers { next_card, pick, skips, step_through, text_of }
+import ./helpers { next_card, pick, skips, stars_in_rings, stars_won, step_through, text_of }
 
 with test_tabs
 
@@ -57,11 +57,11 @@ test "a hint costs the third star, but only for that try" {
   step_through(tab, "s")
   tab.click("Undo skip")
   step_through(tab, "sl")
-  expect tab.is_visible(css(".award [aria-label='2 of 3 stars']"))
+  expect stars_won(tab) == 2
   expect tab.is_visible("That’s par. Do it without a hint for the third star.")
   tab.press("r")
   step_through(tab, "sl")
-  expect tab.is_visible(css(".award [aria-label='3 of 3 stars']"))
+  expect stars_won(tab) == 3
 }
 
 test "nothing short of a restart wins back the third star, on the screen or in the record" {
@@ -80,9 +80,8 @@ test "nothing short of a restart wins back the third star, on the screen or in t
   while not tab.is_disabled("Back") { tab.click("Back") }
 
   step_through(tab, "sl")
-  expect skips(tab) == "1" and tab.is_visible(css(".award [aria-label='2 of 3 stars']"))
-  tab.click("Rings")
-  expect text_of(tab, "#tour-stars") == "2 of 36 stars"
+  expect skips(tab) == "1" and stars_won(tab) == 2
+  expect stars_in_rings(tab).sum() == 2
 }
 
 test "a hint on one ring costs nothing on the next" {
@@ -90,5 +89,5 @@ test "a hint on one ring costs nothing on the next" {
   tab.click("Hint")
   pick(tab, "A Small Quarrel")
   step_through(tab, "sl")
-  expect tab.is_visible(css(".award [aria-label='3 of 3 stars']"))
+  expect stars_won(tab) == 3
 }

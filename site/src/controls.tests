@@ -1,6 +1,6 @@
 import test_tabs { css, open_blank_tab, open_tab, wait }
 import ./helpers {
-  has_stars, is_shaded, is_won, next_card, ride, skips, step_through, values, wait_for_visits,
+  is_won, next_card, press_keys, ride, skips, stars_won, step_through, values, wait_for_visits,
 }
 
 with test_tabs
@@ -61,8 +61,7 @@ test "going back stops at the start" {
 
 test "each key does what its button does" {
   tab = open_tab("/")
-  for key in ["l", "s", "s"] { tab.press(key) }
-
+  press_keys(tab, "lss")
   expect values(tab) == "FTF" and skips(tab) == "2"
   tab.press("u")
   expect skips(tab) == "1" and next_card(tab) == "Gold"
@@ -83,9 +82,8 @@ test "Light, Skip, Hint, Run and the shade do nothing to a won game" {
   tab = open_tab("/")
   step_through(tab, "sl")
   wait(each(0s, 1s))
-  for key in ["l", "s", "h", "p", "space"] { tab.press(key) }
-
-  expect is_won(tab) and skips(tab) == "1" and has_stars(tab, 3)
+  press_keys(tab, "lshp space")
+  expect is_won(tab) and skips(tab) == "1" and stars_won(tab) == 3
 }
 
 test "the pace sets the time between cards, and is remembered" {

@@ -1,4 +1,4 @@
-import test_tabs { BrowserTab, css, role, wait }
+import test_tabs { BrowserTab, css, role }
 import ./samples { beams_of }
 
 pub const shade_button = "Hold to shade the lamp"
@@ -40,9 +40,17 @@ pub fn step_through(tab: BrowserTab, row: Str) {
   }
 }
 
-// Presses a row of keys, such as "slh".
+const named_keys: List<Text> = ["escape", "space", "left", "right"]
+
+// Presses keys such as "slv escape u". Each word is a key's name, or else a row of letters.
 pub fn press_keys(tab: BrowserTab, keys: Str) {
-  for key in keys.chars { tab.press("{key}") }
+  for word in keys.split(' ') {
+    if named_keys.has(word) {
+      tab.press(word)
+    } else {
+      for letter in word.chars { tab.press("{letter}") }
+    }
+  }
 }
 
 pub fn text_of(tab: BrowserTab, selector: Str) -> Text { tab.texts(css(selector)).join("") }
@@ -65,6 +73,16 @@ pub fn open_paused(code: Str) -> BrowserTab {
   tab
 }
 
+// Opens a ring on a screen of this size, with nothing moving. Buttons are larger under a finger.
+pub fn open_sized(code: Str, width: Int, height: Int, has_touch: Bool) -> BrowserTab {
+  tab = test_tabs.open_blank_tab()
+  tab.set_reduced_motion(true)
+  if has_touch { tab.add_touch_screen() }
+  tab.resize(width, height)
+  tab.visit("/?ring={code}")
+  tab
+}
+
 pub fn notices(tab: BrowserTab) -> Int { tab.count(css(".toast")) }
 
 // Reads the dialog of rings' list of unfinished games.
@@ -76,8 +94,24 @@ pub fn unfinished(tab: BrowserTab) -> List<Text> {
   listed
 }
 
-pub fn has_stars(tab: BrowserTab, count: Int) -> Bool {
-  tab.is_visible(role(:img, "{count} of 3 stars"))
+// The stars of the win on the screen, which have to be both drawn and put into words.
+pub fn stars_won(tab: BrowserTab) -> Int {
+  drawn = tab.count(css(".award .earned"))
+  expect tab.is_visible(role(:img, "{drawn} of 3 stars"))
+  drawn
+}
+
+// The stars that Rings shows for each ring of the tour, which have to add up to the total there.
+pub fn stars_in_rings(tab: BrowserTab) -> List<Int> {
+  tab.click("Rings")
+  drawn = List.filled_by(12, i => tab.count(css(".stub:nth-child({i + 1}) .earned")))
+  expect text_of(tab, "#tour-stars") == "{drawn.sum()} of 36 stars"
+  tab.click("Close")
+  drawn
+}
+
+pub fn shows_a_win(tab: BrowserTab) -> Bool {
+  tab.count(css(".victory, .stars, .confetti, .festive")) > 0 or tab.is_visible("Share")
 }
 
 pub const review_early = "Review (counts as a hint)"

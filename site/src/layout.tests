@@ -1,5 +1,5 @@
-import test_tabs { BoundingBox, css, open_blank_tab, open_tab, wait }
-import ./helpers { review_early, shade_button, step_through }
+import test_tabs { BoundingBox, css, open_tab, wait }
+import ./helpers { open_sized, press_keys, review_early, shade_button, step_through }
 
 with test_tabs
 
@@ -54,10 +54,7 @@ const seeds_with_every_statement = [
 test "every statement can be read in full, between its card's heading and its badge" {
   set_time_limit(300s)
   (width, height) = each((320, 568), (1366, 700))
-  tab = open_blank_tab()
-  tab.set_reduced_motion(true)
-  tab.resize(width, height)
-
+  tab = open_sized("tour-1", width, height, has_touch: false)
   var seen = Set<Text>(), covered = Set<Text>()
   for seed in seeds_with_every_statement {
     tab.visit("/?ring=fiendish-{seed}")
@@ -87,13 +84,7 @@ test "a small phone on its side shows the shade button" {
 
 test "on a screen of any shape, the whole ring can be watched while the shade button is held" {
   set_time_limit(300s)
-  tab = open_blank_tab()
-  tab.set_reduced_motion(true)
-
-  // Buttons are larger under a finger.
-  if each(true, false) { tab.add_touch_screen() }
-  tab.visit("/?ring=day-2027-01-09")
-
+  tab = open_sized("day-2027-01-09", 1024, 700, has_touch: each(true, false))
   var misfits = List<(Int, Int)>()
   for width in [320, 375, 480, 568, 607, 608, 667, 800, 1024] {
     for height in [300, 360, 447, 448, 500, 553, 700] {
@@ -128,10 +119,7 @@ test "the notice on coming back covers neither Run nor the shade button" {
 
 test "a review brings the ring and its stepping buttons onto the screen together" {
   set_time_limit(300s)
-  tab = open_blank_tab()
-  tab.set_reduced_motion(true)
-  tab.add_touch_screen()
-  tab.visit("/?ring=tour-12")
+  tab = open_sized("tour-12", 320, 448, has_touch: true)
   step_through(tab, "lllslllsl")
 
   var misfits = List<(Int, Int, Text)>()
@@ -159,10 +147,7 @@ test "a review brings the ring and its stepping buttons onto the screen together
 
 test "on a phone, the ring and all of a win's buttons fit on the screen together" {
   set_time_limit(300s)
-  tab = open_blank_tab()
-  tab.set_reduced_motion(true)
-  if each(true, false) { tab.add_touch_screen() }
-
+  tab = open_sized("tour-1", 360, 640, has_touch: each(true, false))
   var misfits = List<(Int, Int, Text)>()
   for (width, height) in [(360, 640), (375, 667), (390, 700), (412, 780), (640, 360)] {
     tab.resize(width, height)
@@ -171,8 +156,7 @@ test "on a phone, the ring and all of a win's buttons fit on the screen together
     // Each of these wins has its own remark.
     for keys in ["sl", "hsl", "ssssl"] {
       tab.visit("/?ring=tour-1")
-      for key in keys.chars { tab.press("{key}") }
-
+      press_keys(tab, keys)
       wait(1s)
       ring = tab.bounding_box(css(".carousel"))
       buttons = tab.bounding_boxes(css(".victory button"))
@@ -191,11 +175,7 @@ test "on a phone, the ring and all of a win's buttons fit on the screen together
 
 test "a win that's made further down a phone's page brings the ring back onto the screen" {
   set_time_limit(120s)
-  tab = open_blank_tab()
-  tab.set_reduced_motion(true)
-  tab.add_touch_screen()
-  tab.resize(360, 640)
-  tab.visit("/?ring=tour-1")
+  tab = open_sized("tour-1", 360, 640, has_touch: true)
   tab.click("Skip")
   tab.hover(css(".commentary"))
   expect tab.bounding_box(css(".carousel")).y < 0.0
@@ -207,14 +187,9 @@ test "a win that's made further down a phone's page brings the ring back onto th
 
 test "a second click on a win's Back or Undo skip can't take a hint or restart the ring" {
   set_time_limit(120s)
-  tab = open_blank_tab()
-  tab.set_reduced_motion(true)
   (width, height) = each((360, 640), (1366, 700))
-  if width == 360 { tab.add_touch_screen() }
-  tab.resize(width, height)
-  tab.visit("/?ring=tour-1")
-  for key in ["s", "l"] { tab.press(key) }
-
+  tab = open_sized("tour-1", width, height, has_touch: width == 360)
+  press_keys(tab, "sl")
   wait(1s)
   pressed = [tab.bounding_box("Back"), tab.bounding_box("Undo skip")]
   tab.click("Back")

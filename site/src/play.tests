@@ -1,7 +1,7 @@
 // Leaving a game, and coming back to it.
 import test_tabs { BrowserTab, css, open_tab, wait }
 import ./helpers {
-  has_stars, is_shaded, is_won, next_card, notices, open_paused, pick, picked_up, ride, skips,
+  is_shaded, is_won, next_card, notices, open_paused, pick, picked_up, ride, skips, stars_won,
   step_through, text_of, title, unfinished, values, wait_for_visits,
 }
 
@@ -35,11 +35,11 @@ test "a hint comes back showing, and counts until the ring is played again" {
   tab.reload()
   expect text_of(tab, "#hint") == "Skip Red now."
   step_through(tab, "sl")
-  expect tab.is_visible("Settled in 1 skip") and has_stars(tab, 2)
+  expect tab.is_visible("Settled in 1 skip") and stars_won(tab) == 2
   wait(1s)
   tab.click("Play again")
   step_through(tab, "sl")
-  expect has_stars(tab, 3)
+  expect stars_won(tab) == 3
 }
 
 test "a hint that has been used comes back hidden, and still counts" {
@@ -49,7 +49,7 @@ test "a hint that has been used comes back hidden, and still counts" {
   tab.reload()
   expect tab.count(css("#hint")) == 0 and skips(tab) == "0"
   step_through(tab, "sl")
-  expect has_stars(tab, 2)
+  expect stars_won(tab) == 2
 }
 
 test "a game that has only been watched isn't kept" {
@@ -117,7 +117,7 @@ test "a win ends the kept game, guesses and all" {
   step_through(tab, "sls")
   tab.reload()
   step_through(tab, "llllsl")
-  expect tab.is_visible("Settled in 3 skips") and has_stars(tab, 3)
+  expect tab.is_visible("Settled in 3 skips") and stars_won(tab) == 3
   tab.click(css("#red button"))
   tab.reload()
   expect values(tab) == "TFTFT" and next_card(tab) == "Red" and not is_won(tab)

@@ -1,6 +1,6 @@
 import random
 import test_tabs { BrowserTab, css, open_blank_tab, open_tab }
-import ./helpers { notices, press_keys, step_through, text_of, title }
+import ./helpers { notices, press_keys, stars_in_rings, step_through, text_of, title }
 
 with test_tabs
 
@@ -25,9 +25,7 @@ test "a hinted win can lower the best skips, but never takes a star away" {
     tab.press("r")
     if is_hinted { tab.press("h") }
     step_through(tab, row)
-    tab.click("Rings")
-    expect text_of(tab, "#best") == best and text_of(tab, "#tour-stars") == "{stars} of 36 stars"
-    tab.click("Close")
+    expect text_of(tab, "#best") == best and stars_in_rings(tab).sum() == stars
   }
 }
 
@@ -40,10 +38,8 @@ test "wins in two tabs are both kept, and their stars add up" {
   (first, second) = (open_tab("/?ring=tour-1"), open_tab("/?ring=tour-2"))
   step_through(first, "ssssl")
   step_through(second, "lsl")
-  first.click("Rings")
-  expect text_of(first, "#tour-stars") == "4 of 36 stars"
-  expect first.count(css(".stub:nth-child(1) .earned")) == 1
-  expect first.count(css(".stub:nth-child(2) .earned")) == 3
+  stars = stars_in_rings(first)
+  expect stars[..2] == [1, 3] and stars.sum() == 4
 }
 
 test "damaged records don't stop the game" {
@@ -67,24 +63,17 @@ fn open_with_scores(text: Str, address: Str) -> BrowserTab {
   tab
 }
 
-fn tour_stars_shown(tab: BrowserTab) -> Text {
-  tab.click("Rings")
-  shown = text_of(tab, "#tour-stars")
-  tab.click("Close")
-  shown
-}
-
 test "a damaged score goes alone, with one notice" {
   text = `{"by_code":{"tour-2":{"skips":1,"stars":3},"tour-3":{"skips":1,"stars":4}}}`
   tab = open_with_scores(text, "/?ring=tour-2")
   expect text_of(tab, "#best") == "1" and tab.is_visible(some_lost) and notices(tab) == 1
-  expect tour_stars_shown(tab) == "3 of 36 stars"
+  expect stars_in_rings(tab).sum() == 3
 
   tab.visit("/?ring=tour-1")
   press_keys(tab, "sl")
   expect notices(tab) == 0
   tab.reload()
-  expect notices(tab) == 0 and tour_stars_shown(tab) == "6 of 36 stars"
+  expect notices(tab) == 0 and stars_in_rings(tab).sum() == 6
   tab.visit("/?ring=tour-3")
   expect tab.count(css("#best")) == 0
 }
@@ -128,14 +117,11 @@ test "whatever damage is done to the rest, a score that's whole shows, and outla
   text = spoil(spoil("\{\"by_code\":\{{entries.join(",")}\}\}", edit rng), edit rng)
   tab = open_with_scores(text, "/?ring=tour-1")
   for _ in 0..2 {
-    tab.click("Rings")
+    stars = stars_in_rings(tab)
     for i, entry in entries {
-      if text.contains(entry) {
-        expect tab.count(css(".stub:nth-child({i + 2}) .earned")) == i % 3 + 1
-      }
+      if text.contains(entry) { expect stars[i + 1] == i % 3 + 1 }
     }
 
-    tab.click("Close")
     press_keys(tab, "sl")
     tab.reload()
     expect notices(tab) == 0
@@ -166,7 +152,7 @@ test "damage that comes while the page is open is told by the next win, which lo
   press_keys(tab, "sl")
   expect tab.is_visible(some_lost) and notices(tab) == 1
   tab.reload()
-  expect notices(tab) == 0 and tour_stars_shown(tab) == "6 of 36 stars"
+  expect notices(tab) == 0 and stars_in_rings(tab).sum() == 6
 }
 
 test "a hidden tab doesn't use up the notice of damage" {
@@ -183,7 +169,7 @@ test "when storage is full, the sound scores show, and a win doesn't tell of the
   tab.visit("/?ring=tour-1")
   press_keys(tab, "sl")
   expect tab.count(css(".toast"), showing: some_lost) == 1
-  expect tour_stars_shown(tab) == "6 of 36 stars"
+  expect stars_in_rings(tab).sum() == 6
 }
 
 test "deeply nested damage doesn't hold the page up" {

@@ -4,7 +4,8 @@
 import random
 import test_tabs { BrowserTab, css, open_tab, wait }
 import ./helpers {
-  is_won, next_card, pick, skips, step_through, text_of, title, totals, unfinished,
+  is_won, next_card, pick, skips, stars_in_rings, stars_won, step_through, text_of, title, totals,
+  unfinished,
 }
 import ./puzzle { Puzzle }
 import ./ring { Position }
@@ -98,8 +99,7 @@ test "the whole tour can be won at par by its hints, and ends in a dealt ring" {
   }
 
   expect title(tab) == "Hard Deal"
-  tab.click("Rings")
-  expect text_of(tab, "#tour-stars") == "24 of 36 stars"
+  expect stars_in_rings(tab).sum() == 24
 }
 
 test "after any amount of blundering, a dealt ring can still be won" {
@@ -208,7 +208,7 @@ test "through any mix of moves, undoing, hints and restarts, the page keeps the 
     expect look(tab) == account.now and skips(tab) == "{account.skips()}"
     expect is_won(tab) == account.now.is_settled()
     if is_won(tab) {
-      expect tab.count(css(".award .earned")) == account.stars(par)
+      expect stars_won(tab) == account.stars(par)
       winning_skips.push(account.skips())
       winning_stars.push(account.stars(par))
     } else {
@@ -219,8 +219,7 @@ test "through any mix of moves, undoing, hints and restarts, the page keeps the 
   expect wins_taken_back >= 1
   tab.reload()
   expect text_of(tab, "#best") == "{winning_skips.min() else panic("no game was won")}"
-  tab.click("Rings")
-  expect some(tab.count(css(".stub .earned"))) == winning_stars.max()
+  expect some(stars_in_rings(tab).sum()) == winning_stars.max()
 }
 
 fn leave_and_return(tab: BrowserTab, way: Int) {
@@ -257,7 +256,7 @@ test "wherever a game is left, it comes back as the referee has it, or afresh if
     }
 
     if is_won(tab) {
-      expect tab.count(css(".award .earned")) == account.stars(par)
+      expect stars_won(tab) == account.stars(par)
       wins += 1
     }
 
@@ -382,7 +381,7 @@ test "through any mix of play, reviews and playing on, the page keeps the game a
     expect look(tab) == account.now and skips(tab) == "{account.skips()}"
     expect is_won(tab) == account.now.is_settled() and tab.count(css("#hint")) == 0
     if is_won(tab) {
-      expect tab.count(css(".award .earned")) == account.stars(par)
+      expect stars_won(tab) == account.stars(par)
       winning_skips.push(account.skips())
     }
 

@@ -1,18 +1,15 @@
 // Following the best way, and playing on from a review.
-import test_tabs { BrowserTab, css, open_blank_tab, open_tab, wait }
+import test_tabs { BrowserTab, css, open_tab, wait }
 import ./helpers {
-  has_stars, is_shaded, is_won, next_card, open_paused, pick, press_keys, review_early, reviewed,
-  ride, skips, slips_listed, step_through, text_of, totals, unfinished, values,
+  is_shaded, is_won, next_card, open_paused, open_sized, pick, press_keys, review_early, reviewed,
+  ride, shows_a_win, skips, slips_listed, stars_in_rings, stars_won, step_through, text_of, totals,
+  unfinished, values,
 }
 import ./samples { five_skip_win }
 
 with test_tabs
 
 const agree = "Yes, drop"
-
-fn shows_a_win(tab: BrowserTab) -> Bool {
-  tab.count(css(".victory, .stars, .confetti, .festive")) > 0 or tab.is_visible("Share")
-}
 
 // Steps to the end, and gives the visits as a row such as "llsl".
 fn step_to_end(tab: BrowserTab) -> Text {
@@ -58,8 +55,7 @@ test "the best way takes light first on a tie, and the game is untouched by any 
   tab.click("Show the best way")
   expect step_to_end(tab) == "lssllllsl" and values(tab) == "TTTTF" and skips(tab) == "6"
   tab.click("Leave the best way")
-  for key in ["space", "s", "h", "r"] { tab.press(key) }
-
+  press_keys(tab, "space shr")
   tab.click(css("#blue button"))
   expect text_of(tab, ".banner") == "Review"
   tab.click("Close")
@@ -94,12 +90,11 @@ test "the best way runs at the chosen pace, works its own shade, and stops at it
 test "a running best way waits for a pause, a step or a dialog, and goes no further back than it began" {
   set_time_limit(120s)
   tab = reviewed("tour-6", "slsls")
-  for key in ["w", "p"] { tab.press(key) }
-
+  press_keys(tab, "wp")
   wait(100ms)
   match each(0, 1, 2) {
     0 => tab.click("Pause")
-    1 => for key in ["right", "left", "left"] { tab.press(key) }
+    1 => press_keys(tab, "right left left")
     else => tab.click("Rings")
   }
 
@@ -109,12 +104,11 @@ test "a running best way waits for a pause, a step or a dialog, and goes no furt
 
 test "choosing a slip leaves the best way, and a review that's opened again isn't running" {
   tab = reviewed("tour-6", "slsls")
-  for key in ["left", "w", "p"] { tab.press(key) }
-
+  press_keys(tab, "left wp")
   if each(true, false) {
     tab.click("Lap 1, Pink, a wasted skip, costing 3")
   } else {
-    for key in ["escape", "v"] { tab.press(key) }
+    press_keys(tab, "escape v")
   }
 
   wait(5s)
@@ -133,24 +127,24 @@ test "playing from before a slip can better Best, but only playing again earns t
   }
 
   step_through(tab, "lslsl")
-  expect tab.is_visible("Settled in 3 skips") and has_stars(tab, 2) and text_of(tab, "#best") == "3"
+  expect tab.is_visible("Settled in 3 skips")
+    and stars_won(tab) == 2
+    and text_of(tab, "#best") == "3"
   wait(1s)
   tab.click("Play again")
   step_through(tab, "slsllllsl")
-  expect has_stars(tab, 3)
+  expect stars_won(tab) == 3
 }
 
 test "playing from the start of a perfect win is paused, kept and a hint, and the record stands" {
   tab = open_tab("/")
   ride(tab, "sl")
-  for key in ["v", "f"] { tab.press(key) }
-
+  press_keys(tab, "vf")
   wait(5s)
   expect next_card(tab) == "Red" and unfinished(tab) == ["Ring 1 of 12 A Small Quarrel 0 skips"]
   step_through(tab, "sl")
-  expect has_stars(tab, 2)
-  tab.click("Rings")
-  expect text_of(tab, "#tour-stars") == "3 of 36 stars"
+  expect stars_won(tab) == 2
+  expect stars_in_rings(tab).sum() == 3
 }
 
 test "playing from here keeps the guesses and puts a hint away, and isn't offered in the best way" {
@@ -158,8 +152,7 @@ test "playing from here keeps the guesses and puts a hint away, and isn't offere
   for step in [css("#blue button"), "Skip", "Light", "Hint"] { tab.click(step) }
 
   expect tab.count(css("#hint")) == 1
-  for key in ["v", "right", "w", "right", "f"] { tab.press(key) }
-
+  press_keys(tab, "v right w right f")
   expect not tab.is_visible("Play from here") and tab.is_visible("Leave the best way")
   tab.press("w")
   tab.click("Play from here")
@@ -180,19 +173,10 @@ fn tap_at(tab: BrowserTab, x: F64, y: F64) {
   tab.finger_up()
 }
 
-fn open_phone(width: Int, height: Int) -> BrowserTab {
-  tab = open_blank_tab()
-  tab.set_reduced_motion(true)
-  tab.add_touch_screen()
-  tab.resize(width, height)
-  tab.visit("/?ring=tour-6")
-  tab
-}
-
 test "tapping Review three times over doesn't cut the game short" {
   set_time_limit(120s)
   (width, height) = each((844, 390), (800, 380), (667, 375))
-  tab = open_phone(width, height)
+  tab = open_sized("tour-6", width, height, has_touch: true)
   press_keys(tab, nearly_won)
   tab.hover(review_early)
   button = tab.bounding_box(review_early)
@@ -227,7 +211,7 @@ test "declining to play from here leaves the review as it was" {
     else => {
       // A tap outside the question answers nothing, and doesn't give the review its keys back.
       tap_at(tab, 5.0, 5.0)
-      for key in ["left", "f", "escape"] { tab.press(key) }
+      press_keys(tab, "left f escape")
     }
   }
 
@@ -279,7 +263,7 @@ test "on any screen, no run of taps in one place on Review or Play from here dro
     (820, 1100),
     (1366, 700),
   )
-  tab = open_phone(width, height)
+  tab = open_sized("tour-6", width, height, has_touch: true)
   press_keys(tab, nearly_won)
   for label in [review_early, "Play from here"] {
     // Scrolling moves the button up the screen.

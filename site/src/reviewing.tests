@@ -1,8 +1,9 @@
 // Opening a review, moving about in it, and closing it.
 import test_tabs { css, open_tab, wait }
 import ./helpers {
-  has_stars, is_shaded, is_won, next_card, open_paused, pick, picked_up, review_early, reviewed,
-  ride, skips, step_through, text_of, title, totals, unfinished, values, wait_for_visits,
+  is_shaded, is_won, next_card, open_paused, pick, picked_up, press_keys, review_early, reviewed,
+  ride, shows_a_win, skips, stars_won, step_through, text_of, title, totals, unfinished, values,
+  wait_for_visits,
 }
 import ./samples { five_skip_win }
 
@@ -11,7 +12,7 @@ with test_tabs
 test "a win over par is gone over from its first slip, and Close shows the win again" {
   tab = open_paused("tour-6")
   step_through(tab, five_skip_win)
-  expect tab.is_visible("Settled in 5 skips") and has_stars(tab, 2)
+  expect tab.is_visible("Settled in 5 skips") and stars_won(tab) == 2
   wait(1s)
   tab.click("Review")
   expect totals(tab) == "Par 3 Slips 2 Lost 2 Best finish 5" and text_of(tab, ".banner") == "Review"
@@ -27,7 +28,9 @@ test "a win over par is gone over from its first slip, and Close shows the win a
   expect next_card(tab) == "Red" and skips(tab) == "1"
 
   tab.click("Close")
-  expect tab.is_visible("Settled in 5 skips") and has_stars(tab, 2) and text_of(tab, "#best") == "5"
+  expect tab.is_visible("Settled in 5 skips")
+    and stars_won(tab) == 2
+    and text_of(tab, "#best") == "5"
   expect tab.count(css(".banner")) == 0 and tab.count(css(".confetti")) == 1
 }
 
@@ -41,7 +44,7 @@ test "a review before a win counts as a hint, even after a reload, and shows no 
   expect tab.is_visible(picked_up) and tab.count(css("#hint, .banner")) == 0
   expect next_card(tab) == "Gold" and skips(tab) == "0"
   step_through(tab, "llllllslsllsl")
-  expect tab.is_visible("Settled in 3 skips") and has_stars(tab, 2)
+  expect tab.is_visible("Settled in 3 skips") and stars_won(tab) == 2
 }
 
 test "a review after a win is free, and its last moment isn't a second win" {
@@ -51,11 +54,11 @@ test "a review after a win is free, and its last moment isn't a second win" {
   for _ in 0..2 { tab.click("Step forward") }
 
   expect tab.is_disabled("Step forward") and values(tab) == "TFF"
-  expect tab.count(css(".stars, .confetti, .festive")) == 0
+  expect not shows_a_win(tab)
   expect not tab.is_visible("Play from here") and tab.is_disabled("Show the best way")
   tab.press("f")
   tab.click("Close")
-  expect has_stars(tab, 3) and unfinished(tab) == []
+  expect stars_won(tab) == 3 and unfinished(tab) == []
 }
 
 test "Restart forgives a review" {
@@ -67,7 +70,7 @@ test "Restart forgives a review" {
   tab.press("escape")
   tab.click("Restart")
   step_through(tab, "sl")
-  expect has_stars(tab, 3)
+  expect stars_won(tab) == 3
 }
 
 test "a review stops the lamp and lifts the shade, and the game comes back paused" {
@@ -86,8 +89,7 @@ test "a review stops the lamp and lifts the shade, and the game comes back pause
 test "looking at a win leaves the lamp running for the next try" {
   tab = open_tab("/")
   ride(tab, "sl")
-  for key in ["v", "escape", "r"] { tab.press(key) }
-
+  press_keys(tab, "v escape r")
   wait_for_visits(tab, 1)
 }
 
@@ -100,8 +102,7 @@ test "the game's keys, its cards and choosing its ring do nothing to it in a rev
   (before, kept) = (tab.screen(), tab.stored(:local, "liars-carousel.game.tour-1"))
 
   tab.press("v")
-  for key in ["space", "p", "l", "s", "b", "u", "h", "r", "v"] { tab.press(key) }
-
+  press_keys(tab, "space plsbuhrv")
   tab.click(css("#blue button"))
   pick(tab, "A Small Quarrel")
   wait(5s)

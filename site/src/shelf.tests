@@ -1,8 +1,8 @@
 // Kept games among tabs, their limit, damage and a full store.
 import test_tabs { BrowserTab, css, open_blank_tab, open_tab, wait }
 import ./helpers {
-  has_stars, is_won, next_card, notices, open_paused, pick, picked_up, skips, step_through,
-  taken_up, text_of, unfinished, values,
+  is_won, next_card, notices, open_paused, pick, picked_up, press_keys, skips, stars_in_rings,
+  stars_won, step_through, taken_up, text_of, unfinished, values,
 }
 import ./pencil { Pencil }
 
@@ -41,8 +41,7 @@ test "tabs on different rings keep both games, and damage to one drops it alone"
 
   tab.visit("/?ring=hard-7")
   expect skips(tab) == "1" and next_card(tab) == "Gold"
-  tab.click("Rings")
-  expect text_of(tab, "#tour-stars") == "3 of 36 stars"
+  expect stars_in_rings(tab).sum() == 3
 }
 
 test "a kept game that couldn't have been played is dropped, and earns no score" {
@@ -233,23 +232,21 @@ test "a review doesn't jump when another tab plays, and looking or closing saves
   looker.press("v")
   player = open_paused("tour-6")
   step_through(player, "ls")
-  for key in ["right", "w", "right", "w"] { looker.press(key) }
-
+  press_keys(looker, "right w right w")
   expect skips(looker) == "1" and next_card(looker) == "Blue"
   looker.press("escape")
 
   // The other tab picked up a game that had been reviewed.
   looker.reload()
   step_through(looker, "llllsl")
-  expect looker.is_visible("Settled in 3 skips") and has_stars(looker, 2)
+  expect looker.is_visible("Settled in 3 skips") and stars_won(looker) == 2
 }
 
 test "a review counts as a hint even when there's no room to keep it" {
   tab = open_paused("tour-1")
   tab.set_storage_full(true)
-  for key in ["v", "escape"] { tab.press(key) }
-
+  press_keys(tab, "v escape")
   expect tab.is_visible(no_room)
   step_through(tab, "sl")
-  expect has_stars(tab, 2)
+  expect stars_won(tab) == 2
 }

@@ -4,7 +4,7 @@ import test_tabs { BrowserTab, css, wait }
 import ./bookmark { Bookmark }
 import ./pencil { Pencil }
 import ./helpers {
-  has_stars, is_shaded, is_won, next_card, notices, open_paused, press_keys, skips, taken_up,
+  is_shaded, is_won, next_card, notices, open_paused, press_keys, skips, stars_won, taken_up,
   text_of, wait_for_visits,
 }
 
@@ -37,7 +37,7 @@ test "a tab's first skip doesn't save over another's hint" {
   expect skips(second) == "0" and next_card(second) == "Red" and notices(second) == 1
   expect text_of(second, "#hint") == "Skip Red now."
   press_keys(second, "sl")
-  expect is_won(second) and has_stars(second, 2)
+  expect is_won(second) and stars_won(second) == 2
 }
 
 test "a running lamp stops at another tab's game, and play goes on once that game has gone" {
@@ -96,8 +96,8 @@ const moves: List<Text> = [
 fn make(tab: BrowserTab, move: Str) {
   match move {
     "guess" => tab.click(css("#red button"))
-    "review" => for key in ["v", "escape"] { tab.press(key) }
-    "play from" => for key in ["v", "f", "escape"] { tab.press(key) }
+    "review" => press_keys(tab, "v escape")
+    "play from" => press_keys(tab, "vf escape")
     "lamp" => {
       tab.press("p")
       wait(1600ms)
@@ -170,14 +170,13 @@ test "agreeing to play from here gives way to a game that was kept while the que
 
 test "taking back a reviewed win isn't charged as a hint if it gives way" {
   first = open_paused("tour-1")
-  press_keys(first, "slv")
-  first.press("escape")
+  press_keys(first, "slv escape")
   open_paused("tour-1").press("s")
   first.press("u")
   expect skips(first) == "1" and next_card(first) == "Blue"
   expect first.is_visible(taken_up) and notices(first) == 1
   first.press("l")
-  expect has_stars(first, 3)
+  expect stars_won(first) == 3
 }
 
 test "a guess gives way to another tab's" {

@@ -1,7 +1,7 @@
-import test_tabs { BrowserTab, css, open_tab, role, wait }
+import test_tabs { BrowserTab, css, open_tab, wait }
 import ./helpers {
-  has_stars, is_won, next_card, notices, open_paused, ride, shade_button, skips, step_through,
-  taken_up, text_of, unfinished, values, wait_for_visits,
+  is_won, next_card, notices, open_paused, press_keys, ride, shade_button, shows_a_win, skips,
+  stars_in_rings, stars_won, step_through, taken_up, text_of, unfinished, values, wait_for_visits,
 }
 import ./samples { five_skip_win }
 
@@ -14,7 +14,7 @@ test "one skip at the right moment wins three stars, and the lamp stops" {
   expect not is_won(tab) and tab.is_visible(shade_button)
   ride(tab, "l")
   expect is_won(tab) and values(tab) == "TFF" and tab.texts(css(".tally")) == ["3/3"]
-  expect tab.is_visible("Settled in 1 skip") and tab.is_visible(role(:img, "3 of 3 stars"))
+  expect tab.is_visible("Settled in 1 skip") and stars_won(tab) == 3
   expect tab.is_visible("That’s par. Nobody can do it in fewer.") and tab.count(css(".over")) == 0
 
   tab.key_down("space")
@@ -26,7 +26,7 @@ test "every card passed in the shade counts, and a sloppy win is told the par" {
   tab = open_tab("/")
   ride(tab, "ssssl")
   expect skips(tab) == "4" and tab.count(css("#skips.over")) == 1
-  expect tab.is_visible("Settled in 4 skips") and tab.is_visible(role(:img, "1 of 3 stars"))
+  expect tab.is_visible("Settled in 4 skips") and stars_won(tab) == 1
   expect tab.is_visible("Every card agrees, but it can be done in 1.")
 }
 
@@ -57,14 +57,6 @@ test "sharing copies the score, and a link to the same ring" {
   expect lines[1].starts_with("http") and lines[1].ends_with("/?ring=tour-1")
 }
 
-// What Rings gives all the rings together.
-fn stars_in_rings(tab: BrowserTab) -> Int {
-  tab.click("Rings")
-  count = tab.count(css(".stub .earned"))
-  tab.click("Close")
-  count
-}
-
 // Plays a winning row on a ring, and waits until the win takes presses.
 fn won(code: Str, row: Str) -> BrowserTab {
   tab = open_paused(code)
@@ -86,20 +78,21 @@ test "Back and Undo skip wait as long as the win's other buttons" {
 
 test "Back takes back the winning visit, and the win stays in the records" {
   tab = won("tour-1", "sl")
-  expect has_stars(tab, 3) and tab.is_visible("Share") and tab.count(css(".confetti")) == 1
+  expect stars_won(tab) == 3 and tab.is_visible("Share") and tab.count(css(".confetti")) == 1
   tab.click("Back")
   expect values(tab) == "TTF" and next_card(tab) == "Blue" and text_of(tab, ".tally") == "1/3"
   expect skips(tab) == "1" and text_of(tab, "#best") == "1" and notices(tab) == 0
-  expect tab.count(css(".stars, .confetti, .festive")) == 0 and not tab.is_visible("Share")
-  expect unfinished(tab) == ["Ring 1 of 12 A Small Quarrel 1 skip"] and stars_in_rings(tab) == 3
+  expect not shows_a_win(tab)
+  expect unfinished(tab) == ["Ring 1 of 12 A Small Quarrel 1 skip"]
+    and stars_in_rings(tab).sum() == 3
 
   step_through(tab, "l")
-  expect has_stars(tab, 3) and unfinished(tab) == [] and tab.is_disabled("Back")
+  expect stars_won(tab) == 3 and unfinished(tab) == [] and tab.is_disabled("Back")
 }
 
 test "Undo skip reopens a win, which is kept, and can go further back to reach par" {
   tab = won("tour-6", five_skip_win)
-  expect tab.is_visible("Settled in 5 skips") and has_stars(tab, 2)
+  expect tab.is_visible("Settled in 5 skips") and stars_won(tab) == 2
   tab.click("Undo skip")
   for _ in 0..2 {
     expect values(tab) == "TTTTT" and next_card(tab) == "Green"
@@ -111,7 +104,9 @@ test "Undo skip reopens a win, which is kept, and can go further back to reach p
 
   expect values(tab) == "TTFTT" and next_card(tab) == "Red" and skips(tab) == "1"
   step_through(tab, "lslsl")
-  expect tab.is_visible("Settled in 3 skips") and has_stars(tab, 3) and text_of(tab, "#best") == "3"
+  expect tab.is_visible("Settled in 3 skips")
+    and stars_won(tab) == 3
+    and text_of(tab, "#best") == "3"
 }
 
 test "a worse win after going back spoils no record" {
@@ -119,19 +114,19 @@ test "a worse win after going back spoils no record" {
   step_through(tab, "sl")
   tab.press("b")
   step_through(tab, "slsl")
-  expect tab.is_visible("Settled in 3 skips") and has_stars(tab, 2)
-  expect text_of(tab, "#best") == "1" and stars_in_rings(tab) == 3
+  expect tab.is_visible("Settled in 3 skips") and stars_won(tab) == 2
+  expect text_of(tab, "#best") == "1" and stars_in_rings(tab).sum() == 3
 }
 
 test "taking back a win doesn't forgive a hint" {
   tab = open_paused("tour-1")
   tab.click("Hint")
   step_through(tab, "sl")
-  expect has_stars(tab, 2)
+  expect stars_won(tab) == 2
   wait(1s)
   tab.click("Back")
   step_through(tab, "l")
-  expect has_stars(tab, 2) and notices(tab) == 0
+  expect stars_won(tab) == 2 and notices(tab) == 0
 }
 
 test "a win that's undone to its start is kept only if it has a guess" {
@@ -174,27 +169,23 @@ test "after a reload there's no win to take back" {
 
 test "a reviewed win that's taken back can reach par, but only playing again earns the third star" {
   tab = won("tour-1", "lslllllsl")
-  for key in ["v", "w", "escape", "u"] { tab.press(key) }
-
+  press_keys(tab, "vw escape u")
   expect tab.texts(css(".toast")).any(notice => notice.contains("playing on counts as a hint"))
   expect tab.count(css("#hint")) == 0
-  for key in ["u", "b"] { tab.press(key) }
-
+  press_keys(tab, "ub")
   if each(true, false) { tab.reload() }
   step_through(tab, "sl")
-  expect has_stars(tab, 2) and text_of(tab, "#best") == "1" and stars_in_rings(tab) == 2
+  expect stars_won(tab) == 2 and text_of(tab, "#best") == "1" and stars_in_rings(tab).sum() == 2
 
   // The review of one try isn't held against the next.
-  for key in ["v", "escape", "r", "s", "l", "b", "l"] { tab.press(key) }
-
-  expect has_stars(tab, 3)
+  press_keys(tab, "v escape rslbl")
+  expect stars_won(tab) == 3
 }
 
 test "taking back a reviewed win leaves its three stars in the records" {
   tab = won("tour-1", "sl")
-  for key in ["v", "escape", "b", "l"] { tab.press(key) }
-
-  expect has_stars(tab, 2) and stars_in_rings(tab) == 3
+  press_keys(tab, "v escape bl")
+  expect stars_won(tab) == 2 and stars_in_rings(tab).sum() == 3
 }
 
 test "taking back a win gives way to the other tab's kept game, and the other tab's records stand" {
@@ -205,7 +196,9 @@ test "taking back a win gives way to the other tab's kept game, and the other ta
   wait(1s)
   expect skips(first) == "1" and first.is_visible(taken_up) and not is_won(first)
   second.reload()
-  expect skips(second) == "1" and text_of(second, "#best") == "1" and stars_in_rings(second) == 3
+  expect skips(second) == "1"
+    and text_of(second, "#best") == "1"
+    and stars_in_rings(second).sum() == 3
 }
 
 test "a win can be taken back when storage is full, and its record stands" {
@@ -215,5 +208,5 @@ test "a win can be taken back when storage is full, and its record stands" {
   expect next_card(tab) == "Blue"
   expect tab.is_visible("There’s no room to keep this game, but you can play on.")
   tab.reload()
-  expect skips(tab) == "0" and text_of(tab, "#best") == "1" and stars_in_rings(tab) == 3
+  expect skips(tab) == "0" and text_of(tab, "#best") == "1" and stars_in_rings(tab).sum() == 3
 }

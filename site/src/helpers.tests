@@ -1,4 +1,4 @@
-import test_tabs { BrowserTab, css, role }
+import test_tabs { BrowserTab, css, role, wait }
 import ./samples { beams_of }
 
 pub const shade_button = "Hold to shade the lamp"
@@ -66,6 +66,10 @@ pub fn pick(tab: BrowserTab, name: Str) {
 pub const picked_up = "Picked up where you left off."
 pub const taken_up = "Another tab has played this ring since, so here’s that game instead."
 
+pub fn pushed_out(names: Str) -> Text {
+  "Only 20 other games are kept, so the oldest had to go: {names}."
+}
+
 // Opens a ring, and stops a running lamp before its first visit.
 pub fn open_paused(code: Str) -> BrowserTab {
   tab = test_tabs.open_tab("/?ring={code}")
@@ -114,7 +118,17 @@ pub fn shows_a_win(tab: BrowserTab) -> Bool {
   tab.count(css(".victory, .stars, .confetti, .festive")) > 0 or tab.is_visible("Share")
 }
 
+// Plays a winning row on a ring, and waits until the win takes presses.
+pub fn won(code: Str, row: Str) -> BrowserTab {
+  tab = open_paused(code)
+  step_through(tab, row)
+  wait(1s)
+  expect is_won(tab)
+  tab
+}
+
 pub const review_early = "Review (counts as a hint)"
+pub const agree = "Yes, drop"
 
 // Plays a row on a ring, and opens its review.
 pub fn reviewed(code: Str, row: Str) -> BrowserTab {

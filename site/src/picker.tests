@@ -91,14 +91,3 @@ test "unfinished games are listed by their latest change, and choosing one opens
     and tab.is_visible(picked_up)
   expect unfinished(tab) == [easy, tour_stop, daily]
 }
-
-test "choosing the ring that's already open takes up another tab's later game of it" {
-  tab = open_paused("tour-1")
-  step_through(tab, each("l", "s", "sl"))
-  other = open_paused("tour-1")
-  other.click("Restart")
-  step_through(other, "sss")
-  tab.click("Rings")
-  tab.click(css(".unfinished"))
-  expect skips(tab) == "3" and tab.is_visible(picked_up)
-}

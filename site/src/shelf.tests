@@ -1,8 +1,8 @@
-// Kept games among tabs, their limit, damage and a full store.
+// Kept games on several rings, their limit, damage and a full store.
 import test_tabs { BrowserTab, css, open_blank_tab, open_tab, wait }
 import ./helpers {
-  is_won, next_card, notices, open_paused, pick, picked_up, press_keys, skips, stars_in_rings,
-  stars_won, step_through, taken_up, text_of, unfinished, values,
+  is_won, next_card, notices, open_paused, pick, picked_up, press_keys, pushed_out, skips,
+  stars_in_rings, stars_won, step_through, text_of, unfinished, values,
 }
 import ./pencil { Pencil }
 
@@ -53,28 +53,6 @@ test "a kept game that couldn't have been played is dropped, and earns no score"
   tab.visit("/?ring=tour-1")
   expect tab.is_visible(damaged) and values(tab) == "TTF" and skips(tab) == "0"
   expect tab.stored_keys(:local) == []
-}
-
-test "a tab that has only watched never drops the other's game" {
-  (watcher, player) = (open_tab("/?ring=tour-6"), open_paused("tour-6"))
-  step_through(player, "s")
-  player.close()
-  wait(5s)
-  for button in ["Light", "Back", "Restart"] { watcher.click(button) }
-
-  expect skips(watcher) == "0"
-  watcher.reload()
-  expect skips(watcher) == "1" and next_card(watcher) == "Blue"
-}
-
-test "a tab that picks a game up and changes nothing leaves a later one alone" {
-  player = open_paused("tour-6")
-  player.click("Hint")
-  looker = open_paused("tour-6")
-  step_through(player, "s")
-  looker.click("Hint")
-  looker.reload()
-  expect skips(looker) == "1"
 }
 
 test "when storage is full, play goes on with one notice, and no older game comes back" {
@@ -131,10 +109,6 @@ fn skip_once(tab: BrowserTab, seed: Int) {
 
 fn listed(seeds: [Int]) -> List<Text> { seeds.map(seed => "No. {seed} Easy Deal 1 skip") }
 
-fn dropped(names: Str) -> Text {
-  "Only 20 other games are kept, so the oldest had to go: {names}."
-}
-
 fn count_down(from: Int, to: Int) -> List<Int> { List.filled_by(from - to + 1, i => from - i) }
 
 test "opening a ring pushes out the oldest of 21 other games" {
@@ -146,7 +120,7 @@ test "opening a ring pushes out the oldest of 21 other games" {
   tab.visit("/?ring=easy-1")
   expect skips(tab) == "1" and unfinished(tab) == listed(count_down(21, 1))
   pick(tab, "Mob Rule")
-  expect tab.is_visible(dropped("Easy Deal (No. 1)"))
+  expect tab.is_visible(pushed_out("Easy Deal (No. 1)"))
   expect unfinished(tab) == listed(count_down(21, 2))
   tab.visit("/?ring=easy-2")
   expect skips(tab) == "1"
@@ -194,25 +168,9 @@ test "a win drops no other ring's game, and the oldest goes only as a ring opens
   expect unfinished(tab) == ["Ring 6 of 12 Pointing Fingers 1 skip"] + twenty
 
   tab.visit("/?ring=tour-2")
-  expect tab.is_visible(dropped("The Last Word (Ring 12 of 12)")) and unfinished(tab).size == 20
+  expect tab.is_visible(pushed_out("The Last Word (Ring 12 of 12)")) and unfinished(tab).size == 20
   tab.visit("/?ring=tour-12")
   expect skips(tab) == "0" and notices(tab) == 0
-}
-
-test "taking up another tab's game drops none, and one notice names all that go later" {
-  set_time_limit(120s)
-  (first, second) = (open_paused("tour-1"), open_paused("tour-1"))
-  first.press("s")
-  hinted = Bookmark { visits: [], hint: :spent, pencil: Pencil() }
-  for seed in 10..32 {
-    first.store(:local, key_of(:dealt(:easy, seed)), hinted.write("easy-{seed}"))
-  }
-
-  second.press("h")
-  expect second.is_visible(taken_up) and unfinished(second).size == 23
-  second.reload()
-  expect second.is_visible(dropped("Easy Deal (No. 30), Easy Deal (No. 31)"))
-  expect unfinished(second).size == 21
 }
 
 test "no game is lost with the order of the games, or to a stray key" {
@@ -224,22 +182,6 @@ test "no game is lost with the order of the games, or to a stray key" {
 
   skip_once(tab, 3)
   expect unfinished(tab) == listed([3, 1, 2])
-}
-
-test "a review doesn't jump when another tab plays, and looking or closing saves nothing over it" {
-  looker = open_paused("tour-6")
-  step_through(looker, "s")
-  looker.press("v")
-  player = open_paused("tour-6")
-  step_through(player, "ls")
-  press_keys(looker, "right w right w")
-  expect skips(looker) == "1" and next_card(looker) == "Blue"
-  looker.press("escape")
-
-  // The other tab picked up a game that had been reviewed.
-  looker.reload()
-  step_through(looker, "llllsl")
-  expect looker.is_visible("Settled in 3 skips") and stars_won(looker) == 2
 }
 
 test "a review counts as a hint even when there's no room to keep it" {

@@ -1,11 +1,12 @@
 // Several tabs on one ring.
 import random
-import test_tabs { BrowserTab, css, wait }
+import test_tabs { BrowserTab, css, open_tab, wait }
 import ./bookmark { Bookmark }
 import ./pencil { Pencil }
 import ./helpers {
-  is_shaded, is_won, next_card, notices, open_paused, press_keys, skips, stars_won, taken_up,
-  text_of, wait_for_visits,
+  agree, is_shaded, is_won, next_card, notices, open_paused, picked_up, press_keys, pushed_out,
+  skips, stars_in_rings, stars_won, step_through, taken_up, text_of, unfinished, wait_for_visits,
+  won,
 }
 
 with test_tabs
@@ -83,6 +84,127 @@ test "a kept game that's damaged, or couldn't have been played, doesn't stop pla
   expect skips(tab) == "2"
 }
 
+test "agreeing to play from here gives way to a game that was kept while the question was up" {
+  first = open_paused("tour-6")
+  press_keys(first, "slslsv")
+  first.click("Play from here")
+  expect first.is_visible("Drop 1 visit?")
+  press_keys(open_paused("tour-6"), "ss")
+  first.click(agree)
+  expect first.count(css(".banner")) == 0 and first.is_visible("Run")
+  expect skips(first) == "5" and next_card(first) == "Gold" and first.is_visible(taken_up)
+}
+
+test "taking back a reviewed win isn't charged as a hint if it gives way" {
+  first = open_paused("tour-1")
+  press_keys(first, "slv escape")
+  open_paused("tour-1").press("s")
+  first.press("u")
+  expect skips(first) == "1" and next_card(first) == "Blue"
+  expect first.is_visible(taken_up) and notices(first) == 1
+  first.press("l")
+  expect stars_won(first) == 3
+}
+
+test "a guess gives way to another tab's" {
+  (first, second) = (open_paused("tour-6"), open_paused("tour-6"))
+  first.click(css("#blue button"))
+  second.click(css("#red button"))
+  expect second.is_visible(taken_up) and second.count(css(".guess")) == 1
+  expect text_of(second, "#blue .guess") == "ends true?"
+}
+
+test "a shaded visit that gives way lifts the shade, though Space is still down" {
+  first = open_paused("tour-6")
+  first.press("s")
+  second = open_paused("tour-6")
+  first.press("l")
+  second.click("Run")
+  second.key_down("space")
+  expect is_shaded(second)
+  wait_for_visits(second, 1)
+  expect second.is_visible("Run") and skips(second) == "1" and next_card(second) == "Gold"
+  expect not is_shaded(second)
+}
+
+test "a tab that has only watched never drops the other's game" {
+  (watcher, player) = (open_tab("/?ring=tour-6"), open_paused("tour-6"))
+  step_through(player, "s")
+  player.close()
+  wait(5s)
+  for button in ["Light", "Back", "Restart"] { watcher.click(button) }
+
+  expect skips(watcher) == "0"
+  watcher.reload()
+  expect skips(watcher) == "1" and next_card(watcher) == "Blue"
+}
+
+test "a tab that picks a game up and changes nothing leaves a later one alone" {
+  player = open_paused("tour-6")
+  player.click("Hint")
+  looker = open_paused("tour-6")
+  step_through(player, "s")
+  looker.click("Hint")
+  looker.reload()
+  expect skips(looker) == "1"
+}
+
+test "a review doesn't jump when another tab plays, and looking or closing saves nothing over it" {
+  looker = open_paused("tour-6")
+  step_through(looker, "s")
+  looker.press("v")
+  player = open_paused("tour-6")
+  step_through(player, "ls")
+  press_keys(looker, "right w right w")
+  expect skips(looker) == "1" and next_card(looker) == "Blue"
+  looker.press("escape")
+
+  // The other tab picked up a game that had been reviewed.
+  looker.reload()
+  step_through(looker, "llllsl")
+  expect looker.is_visible("Settled in 3 skips") and stars_won(looker) == 2
+}
+
+test "taking back a win gives way to the other tab's kept game, and the other tab's records stand" {
+  first = won("tour-1", "ssssl")
+  second = won("tour-1", "sl")
+  second.press("b")
+  first.press("u")
+  wait(1s)
+  expect skips(first) == "1" and first.is_visible(taken_up) and not is_won(first)
+  second.reload()
+  expect skips(second) == "1"
+    and text_of(second, "#best") == "1"
+    and stars_in_rings(second).sum() == 3
+}
+
+test "choosing the ring that's already open takes up another tab's later game of it" {
+  tab = open_paused("tour-1")
+  step_through(tab, each("l", "s", "sl"))
+  other = open_paused("tour-1")
+  other.click("Restart")
+  step_through(other, "sss")
+  tab.click("Rings")
+  tab.click(css(".unfinished"))
+  expect skips(tab) == "3" and tab.is_visible(picked_up)
+}
+
+test "taking up another tab's game drops none, and one notice names all that go later" {
+  set_time_limit(120s)
+  (first, second) = (open_paused("tour-1"), open_paused("tour-1"))
+  first.press("s")
+  hinted = Bookmark { visits: [], hint: :spent, pencil: Pencil() }
+  for seed in 10..32 {
+    first.store(:local, "liars-carousel.game.easy-{seed}", hinted.write("easy-{seed}"))
+  }
+
+  second.press("h")
+  expect second.is_visible(taken_up) and unfinished(second).size == 23
+  second.reload()
+  expect second.is_visible(pushed_out("Easy Deal (No. 30), Easy Deal (No. 31)"))
+  expect unfinished(second).size == 21
+}
+
 fn game_on_screen(tab: BrowserTab) -> Text {
   "{tab.count(css(".mark"))} visits, {text_of(tab, ".value, #skips, #hint, .guess")}"
 }
@@ -155,47 +277,4 @@ test "whatever three tabs do, none replaces or drops a kept game that it hasn't 
   }
 
   expect take_ups >= 10 and wins >= 1
-}
-
-test "agreeing to play from here gives way to a game that was kept while the question was up" {
-  first = open_paused("tour-6")
-  press_keys(first, "slslsv")
-  first.click("Play from here")
-  expect first.is_visible("Drop 1 visit?")
-  press_keys(open_paused("tour-6"), "ss")
-  first.click("Yes, drop")
-  expect first.count(css(".banner")) == 0 and first.is_visible("Run")
-  expect skips(first) == "5" and next_card(first) == "Gold" and first.is_visible(taken_up)
-}
-
-test "taking back a reviewed win isn't charged as a hint if it gives way" {
-  first = open_paused("tour-1")
-  press_keys(first, "slv escape")
-  open_paused("tour-1").press("s")
-  first.press("u")
-  expect skips(first) == "1" and next_card(first) == "Blue"
-  expect first.is_visible(taken_up) and notices(first) == 1
-  first.press("l")
-  expect stars_won(first) == 3
-}
-
-test "a guess gives way to another tab's" {
-  (first, second) = (open_paused("tour-6"), open_paused("tour-6"))
-  first.click(css("#blue button"))
-  second.click(css("#red button"))
-  expect second.is_visible(taken_up) and second.count(css(".guess")) == 1
-  expect text_of(second, "#blue .guess") == "ends true?"
-}
-
-test "a shaded visit that gives way lifts the shade, though Space is still down" {
-  first = open_paused("tour-6")
-  first.press("s")
-  second = open_paused("tour-6")
-  first.press("l")
-  second.click("Run")
-  second.key_down("space")
-  expect is_shaded(second)
-  wait_for_visits(second, 1)
-  expect second.is_visible("Run") and skips(second) == "1" and next_card(second) == "Gold"
-  expect not is_shaded(second)
 }

@@ -1,7 +1,7 @@
-import test_tabs { BrowserTab, css, open_tab, wait }
+import test_tabs { css, open_tab, wait }
 import ./helpers {
   is_won, next_card, notices, open_paused, press_keys, ride, shade_button, shows_a_win, skips,
-  stars_in_rings, stars_won, step_through, taken_up, text_of, unfinished, values, wait_for_visits,
+  stars_in_rings, stars_won, step_through, text_of, unfinished, values, wait_for_visits, won,
 }
 import ./samples { five_skip_win }
 
@@ -55,15 +55,6 @@ test "sharing copies the score, and a link to the same ring" {
   lines = (tab.copied() else "").lines()
   expect lines[0] == "The Liars’ Carousel, A Small Quarrel: settled in {score}"
   expect lines[1].starts_with("http") and lines[1].ends_with("/?ring=tour-1")
-}
-
-// Plays a winning row on a ring, and waits until the win takes presses.
-fn won(code: Str, row: Str) -> BrowserTab {
-  tab = open_paused(code)
-  step_through(tab, row)
-  wait(1s)
-  expect is_won(tab)
-  tab
 }
 
 test "Back and Undo skip wait as long as the win's other buttons" {
@@ -186,19 +177,6 @@ test "taking back a reviewed win leaves its three stars in the records" {
   tab = won("tour-1", "sl")
   press_keys(tab, "v escape bl")
   expect stars_won(tab) == 2 and stars_in_rings(tab).sum() == 3
-}
-
-test "taking back a win gives way to the other tab's kept game, and the other tab's records stand" {
-  first = won("tour-1", "ssssl")
-  second = won("tour-1", "sl")
-  second.press("b")
-  first.press("u")
-  wait(1s)
-  expect skips(first) == "1" and first.is_visible(taken_up) and not is_won(first)
-  second.reload()
-  expect skips(second) == "1"
-    and text_of(second, "#best") == "1"
-    and stars_in_rings(second).sum() == 3
 }
 
 test "a win can be taken back when storage is full, and its record stands" {

@@ -189,37 +189,69 @@ fn Account.best_key(self, puzzle: Puzzle) -> Text {
   if beam == :shaded { "s" } else { "l" }
 }
 
+// Three rings of the tour, by number and par.
+const rings = [(1, 1), (3, 2), (4, 2)]
+
+// Random play on one of those, with the referee's account of it and of its wins.
+data Bout {
+  tab: BrowserTab,
+  puzzle: Puzzle,
+  par: Int,
+  rng: random.Rng,
+  account: Account,
+  winning_skips: List<Int> = [],
+  winning_stars: List<Int> = [],
+}
+
+fn Bout.new(number: tour.Number, par: Int, seed: Int) -> Bout {
+  tab = open_tab("/?ring=tour-{number}")
+  account = Account { now: look(tab) }
+  Bout { tab, puzzle: tour.stop(number).puzzle(), par, rng: random.new(seed), account }
+}
+
+// `steering` is the chance that the solver picks it.
+fn Bout.next_key(edit self, keys: [Text], steering: F64) -> Text {
+  is_steering = not is_won(@tab) and @rng.chance(steering)
+  if is_steering { @account.best_key(@puzzle) } else { keys[@rng.below(keys.size)] }
+}
+
+fn Bout.press(edit self, key: Str) {
+  @tab.press(key)
+  @account.press(key)
+}
+
+// Notes any win, and holds the page to the account.
+fn Bout.check(edit self) {
+  expect look(@tab) == @account.now and skips(@tab) == "{@account.skips()}"
+  expect is_won(@tab) == @account.now.is_settled()
+  if @account.now.is_settled() {
+    expect stars_won(@tab) == @account.stars(@par)
+    @winning_skips.push(@account.skips())
+    @winning_stars.push(@account.stars(@par))
+  } else {
+    expect next_card(@tab) == @account.now.names[@account.next_seat()]
+  }
+
+  expect @tab.texts(css("#best")).first() == @winning_skips.min().map(best => "{best}")
+}
+
 test "through any mix of moves, undoing, hints and restarts, the page keeps the score right" {
   set_time_limit(120s)
-  (number, par) = each((1, 1), (3, 2), (4, 2))
-  puzzle = tour.stop(number).puzzle()
-  tab = open_tab("/?ring=tour-{number}")
+  (number, par) = each(rings)
+  var bout = Bout(number, par, each(1, 2)), wins_taken_back = 0
+  tab = bout.tab
   tab.press("p")
-  var rng = random.new(each(1, 2)), account = Account { now: look(tab) }
-  var winning_skips = List<Int>(), winning_stars = List<Int>(), wins_taken_back = 0
-  keys: List<Text> = ["l", "l", "l", "s", "b", "u", "h", "r"]
   for _ in 0..150 {
-    is_steering = not is_won(tab) and rng.chance(0.6)
-    key = if is_steering { account.best_key(puzzle) } else { keys[rng.below(keys.size)] }
+    key = bout.next_key(["l", "l", "l", "s", "b", "u", "h", "r"], 0.6)
     if is_won(tab) and key is "b" | "u" { wins_taken_back += 1 }
-    tab.press(key)
-    account.press(key)
-
-    expect look(tab) == account.now and skips(tab) == "{account.skips()}"
-    expect is_won(tab) == account.now.is_settled()
-    if is_won(tab) {
-      expect stars_won(tab) == account.stars(par)
-      winning_skips.push(account.skips())
-      winning_stars.push(account.stars(par))
-    } else {
-      expect next_card(tab) == account.now.names[account.next_seat()]
-    }
+    bout.press(key)
+    bout.check()
   }
 
   expect wins_taken_back >= 1
   tab.reload()
-  expect text_of(tab, "#best") == "{winning_skips.min() else panic("no game was won")}"
-  expect some(stars_in_rings(tab).sum()) == winning_stars.max()
+  expect text_of(tab, "#best") == "{bout.winning_skips.min() else panic("no game was won")}"
+  expect some(stars_in_rings(tab).sum()) == bout.winning_stars.max()
 }
 
 fn leave_and_return(tab: BrowserTab, way: Int) {
@@ -238,50 +270,41 @@ fn leave_and_return(tab: BrowserTab, way: Int) {
 
 test "wherever a game is left, it comes back as the referee has it, or afresh if it's not unfinished" {
   set_time_limit(120s)
-  (number, par) = each((1, 1), (3, 2), (4, 2))
-  puzzle = tour.stop(number).puzzle()
-  tab = open_tab("/?ring=tour-{number}")
-  var rng = random.new(number), account = Account { now: look(tab) }
-  var red_clicks = 0, returns = 0, wins = 0
-  keys: List<Text> = ["l", "l", "l", "s", "b", "u", "h", "r", "pencil"]
+  (number, par) = each(rings)
+  var bout = Bout(number, par, number), red_clicks = 0, returns = 0
+  tab = bout.tab
   for _ in 0..120 {
-    is_steering = not is_won(tab) and rng.chance(0.5)
-    key = if is_steering { account.best_key(puzzle) } else { keys[rng.below(keys.size)] }
+    key = bout.next_key(["l", "l", "l", "s", "b", "u", "h", "r", "pencil"], 0.5)
     if key == "pencil" {
       tab.click(css("#red button"))
       red_clicks = (red_clicks + 1) % 3
     } else {
-      tab.press(key)
-      account.press(key)
+      bout.press(key)
     }
 
-    if is_won(tab) {
-      expect stars_won(tab) == account.stars(par)
-      wins += 1
-    }
-
-    if rng.chance(0.3) {
-      is_unfinished = not account.now.is_settled()
-        and (account.skips() > 0 or account.was_hinted or red_clicks > 0)
+    bout.check()
+    if bout.rng.chance(0.3) {
+      is_unfinished = not bout.account.now.is_settled()
+        and (bout.account.skips() > 0 or bout.account.was_hinted or red_clicks > 0)
       expect unfinished(tab).any(listed => listed.contains(title(tab))) == is_unfinished
 
       left = tab.texts(css(".guess, #hint, #best, .ledger"))
-      leave_and_return(tab, rng.below(4))
+      leave_and_return(tab, bout.rng.below(4))
       if is_unfinished {
         expect tab.texts(css(".guess, #hint, #best, .ledger")) == left and tab.is_visible("Run")
         returns += 1
       } else {
-        account.press("r")
+        bout.account.press("r")
         red_clicks = 0
       }
+
+      bout.check()
     }
 
-    expect look(tab) == account.now and skips(tab) == "{account.skips()}"
     expect tab.count(css(".guess")) == min(red_clicks, 1)
-    expect is_won(tab) or next_card(tab) == account.now.names[account.next_seat()]
   }
 
-  expect returns >= 10 and wins >= 1
+  expect returns >= 10 and not bout.winning_skips.is_empty()
 }
 
 // The best finish, by the referee's own search, which allows one more skip in each round.
@@ -348,45 +371,36 @@ fn wander(tab: BrowserTab, account: Account, par: Int, seed: Int) -> Int {
 
 test "through any mix of play, reviews and playing on, the page keeps the game and its stars right" {
   set_time_limit(300s)
-  (number, par) = each((1, 1), (3, 2), (4, 2))
-  puzzle = tour.stop(number).puzzle()
-  tab = open_tab("/?ring=tour-{number}")
+  (number, par) = each(rings)
+  var bout = Bout(number, par, number), reviews = 0, rewinds = 0
+  tab = bout.tab
   tab.press("p")
-  var rng = random.new(number), account = Account { now: look(tab) }
-  var winning_skips = List<Int>(), reviews = 0, rewinds = 0
-  keys: List<Text> = ["l", "l", "s", "s", "b", "u", "r", "v", "v"]
   for _ in 0..100 {
-    is_steering = not is_won(tab) and rng.chance(0.6)
-    key = if is_steering { account.best_key(puzzle) } else { keys[rng.below(keys.size)] }
-    tab.press(key)
+    key = bout.next_key(["l", "l", "s", "s", "b", "u", "r", "v", "v"], 0.6)
     if key == "v" {
+      tab.press("v")
       reviews += 1
+      edit account = bout.account
       account.was_reviewed = true
       if not account.now.is_settled() { account.was_hinted = true }
       moment = wander(tab, account, par, reviews)
-      if rng.chance(0.5) and not account.as_of(moment).now.is_settled() {
+      if bout.rng.chance(0.5) and not account.as_of(moment).now.is_settled() {
         tab.press("f")
         account.go_back_to(moment)
         account.was_hinted = true
         rewinds += 1
-      } else if not account.now.is_settled() and rng.chance(0.5) {
+      } else if not account.now.is_settled() and bout.rng.chance(0.5) {
         tab.reload()
       } else {
         tab.press("escape")
       }
     } else {
-      account.press(key)
+      bout.press(key)
     }
 
-    expect look(tab) == account.now and skips(tab) == "{account.skips()}"
-    expect is_won(tab) == account.now.is_settled() and tab.count(css("#hint")) == 0
-    if is_won(tab) {
-      expect stars_won(tab) == account.stars(par)
-      winning_skips.push(account.skips())
-    }
-
-    expect tab.texts(css("#best")).first() == winning_skips.min().map(best => "{best}")
+    bout.check()
+    expect tab.count(css("#hint")) == 0
   }
 
-  expect reviews >= 5 and rewinds >= 2 and not winning_skips.is_empty()
+  expect reviews >= 5 and rewinds >= 2 and not bout.winning_skips.is_empty()
 }

@@ -10,18 +10,6 @@ VISITS = 20_000
 FRAME_MS = 1000 / 60
 CODES = ["tour-12"] + [f"easy-{seed}" for seed in range(19)]
 
-
-def milliseconds_to_click(tab, label):
-    return tab.run(f"""(async () => {{
-        const button = [...document.querySelectorAll('button')].find(it => it.textContent == '{label}')
-        await new Promise(requestAnimationFrame)
-        const start = performance.now()
-        button.click()
-        await null
-        return performance.now() - start
-    }})()""")
-
-
 with open_tab() as tab:
     tab.visit("/?ring=tour-1")
     for code in CODES:
@@ -30,7 +18,7 @@ with open_tab() as tab:
 
     tab.visit("/?ring=tour-12")
     assert tab.text("#skips") == "8"
-    times = [milliseconds_to_click(tab, label) for label in ["Skip", "Light"] * 20]
+    times = [tab.milliseconds_to_click(label) for label in ["Skip", "Light"] * 20]
     print(f"a visit took {statistics.median(times):.1f} ms, and at worst {max(times):.1f} ms")
     assert statistics.median(times) < FRAME_MS
 
@@ -38,7 +26,7 @@ with open_tab() as tab:
     tab.visit("/?ring=tour-12")
     assert (tab.text(".stage"), tab.text(".ledger")) == left and tab.text("#skips") == "28"
 
-    print(f"Rings took {milliseconds_to_click(tab, 'Rings'):.1f} ms to open")
+    print(f"Rings took {tab.milliseconds_to_click('Rings'):.1f} ms to open")
     assert tab.run("document.querySelectorAll('.unfinished').length") == len(CODES)
 
     # After this many skips the lamp is at Blue, whose light wins.
@@ -47,6 +35,6 @@ with open_tab() as tab:
     for label, skips in [("Back", "19999"), ("Undo skip", "19998")]:
         tab.click("Light")
         tab.wait_until("document.querySelector('.victory button:enabled')")
-        print(f"{label} took {milliseconds_to_click(tab, label):.1f} ms to take back a win")
+        print(f"{label} took {tab.milliseconds_to_click(label):.1f} ms to take back a win")
         tab.visit("/?ring=tour-1")
         assert (tab.text("#skips"), tab.text("#best")) == (skips, "19999")

@@ -8,14 +8,7 @@ ROWS = "[...document.querySelectorAll('.slips .row-link')]"
 
 
 def milliseconds_to_draw(tab, label):
-    return tab.run(f"""(async () => {{
-        const button = [...document.querySelectorAll('button')].find(it => it.textContent == '{label}')
-        await new Promise(requestAnimationFrame)
-        const start = performance.now()
-        button.click()
-        await new Promise(drawn => requestAnimationFrame(() => setTimeout(drawn)))
-        return performance.now() - start
-    }})()""")
+    return tab.milliseconds_to_click(label, until_drawn=True)
 
 
 def wait_for_current_slip(tab, label):

@@ -83,8 +83,25 @@ class Tab:
                 self.send("Input.dispatchKeyEvent", type=kind, key=key)
 
     def click(self, label):
-        buttons = "[...document.querySelectorAll('button')]"
-        self.run(f"{buttons}.find(button => [button.textContent, button.ariaLabel].includes('{label}')).click()")
+        self.run(f"{button(label)}.click()")
+
+    def milliseconds_to_click(self, label, until_drawn=False):
+        """Times the page's answer to a click, and with `until_drawn`, the next frame as well."""
+        end = "new Promise(drawn => requestAnimationFrame(() => setTimeout(drawn)))" if until_drawn else "null"
+        return self.run(f"""(async () => {{
+            const button = {button(label)}
+            await new Promise(requestAnimationFrame)
+            const start = performance.now()
+            button.click()
+            await {end}
+            return performance.now() - start
+        }})()""")
+
+
+def button(label):
+    """Gives a script that finds the button with this label."""
+    buttons = "[...document.querySelectorAll('button')]"
+    return f"{buttons}.find(it => [it.textContent, it.ariaLabel].includes('{label}'))"
 
 
 def find_chromium():

@@ -41,6 +41,8 @@ fn resume_kept_game() {
 }
 
 fn drop_oldest_games() {
+  claim before shelf.remove(ring) { ring != play.ticket }
+
   dropped = shelf.push_out_oldest(play.ticket)
   if dropped.is_empty() { return }
   names = dropped.map(ring => "{ring.title()} ({ring.series()})").join(", ")
